@@ -1,0 +1,118 @@
+// Exact fractions of any size.
+import big { Integer }
+
+// Arithmetic doesn't reduce its results, since that costs far more than the arithmetic itself. So
+// compare fractions with `equals`, and not with `==`.
+pub type Fraction { pub readonly numerator: Integer, pub readonly denominator: Integer }
+  claim @denominator.value() > 0
+
+pub spec fn Fraction.top(self) -> Int { @numerator.value() }
+pub spec fn Fraction.bottom(self) -> Int { @denominator.value() }
+
+pub fn Fraction.new(take numerator: Integer, take denominator: Integer) -> Fraction {
+  require denominator.sign() > 0
+  claim result.top() == (old numerator).value() and result.bottom() == (old denominator).value()
+
+  Fraction { numerator, denominator }
+}
+
+pub fn Fraction.whole(number: Int) -> Fraction {
+  claim result.top() == number and result.bottom() == 1
+
+  Fraction(Integer.from_int(number), Integer.from_int(1))
+}
+
+pub fn Fraction.sign(self) -> Int {
+  claim result == if @top() > 0 { 1 } else if @top() < 0 { -1 } else { 0 }
+
+  @numerator.sign()
+}
+
+pub fn Fraction.equals(self, other: Fraction) -> Bool {
+  claim result == (@top() * other.bottom() == other.top() * @bottom())
+
+  @sub(other).sign() == 0
+}
+
+pub fn Fraction.is_less_than(self, other: Fraction) -> Bool {
+  claim result == (@top() * other.bottom() < other.top() * @bottom())
+
+  @sub(other).sign() < 0
+}
+
+pub fn Fraction.neg(self) -> Fraction {
+  claim result.top() == -@top() and result.bottom() == @bottom()
+
+  Fraction { numerator: @numerator.neg(), denominator: @denominator }
+}
+
+pub fn Fraction.add(self, other: Fraction) -> Fraction {
+  claim result.top() == @top() * other.bottom() + other.top() * @bottom()
+  claim result.bottom() == @bottom() * other.bottom()
+
+  Fraction {
+    numerator: @numerator.mul(other.denominator).add(other.numerator.mul(@denominator)),
+    denominator: @denominator.mul(other.denominator),
+  }
+}
+
+pub fn Fraction.sub(self, other: Fraction) -> Fraction {
+  claim result.top() == @top() * other.bottom() - other.top() * @bottom()
+  claim result.bottom() == @bottom() * other.bottom()
+
+  @add(other.neg())
+}
+
+pub fn Fraction.mul(self, other: Fraction) -> Fraction {
+  claim result.top() == @top() * other.top() and result.bottom() == @bottom() * other.bottom()
+
+  Fraction {
+    numerator: @numerator.mul(other.numerator),
+    denominator: @denominator.mul(other.denominator),
+  }
+}
+
+pub fn Fraction.div(self, divisor: Fraction) -> Fraction {
+  require divisor.sign() > 0
+  claim result.top() == @top() * divisor.bottom() and result.bottom() == @bottom() * divisor.top()
+
+  Fraction {
+    numerator: @numerator.mul(divisor.denominator),
+    denominator: @denominator.mul(divisor.numerator),
+  }
+}
+
+pub fn Fraction.half(self) -> Fraction {
+  claim result.top() == @top() and result.bottom() == 2 * @bottom()
+
+  Fraction { numerator: @numerator, denominator: @denominator.mul_int(2) }
+}
+
+// Returns the same number in lowest terms.
+pub fn Fraction.reduced(self) -> Fraction {
+  common = @numerator.magnitude.gcd(@denominator.magnitude).to_integer()
+  Fraction(without_factor(@numerator, common), without_factor(@denominator, common))
+}
+
+fn without_factor(number: Integer, factor: Integer) -> Integer {
+  division = number.div_rem_truncated(factor) else panic("a denominator has no factor of 0")
+  division.quotient
+}
+
+// Returns the sum in lowest terms. A running total's denominator would grow with each term and slow
+// every later addition, so this adds up each half separately.
+pub fn sum(terms: [Fraction]) -> Fraction {
+  match terms {
+    [] => Fraction.whole(0)
+    [only] => only.reduced()
+    else => sum(terms[..terms.size / 2]).add(sum(terms[terms.size / 2..])).reduced()
+  }
+}
+
+// Prints in lowest terms, as in -7/2 or 3.
+pub Fraction is Shown {
+  fn text(self) -> Text {
+    Fraction { numerator, denominator } = @reduced()
+    if denominator.to_int() == 1 { "{numerator}" } else { "{numerator}/{denominator}" }
+  }
+}

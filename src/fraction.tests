@@ -1,0 +1,21 @@
+fn ratio(top: Int, bottom: Int) -> Fraction { Fraction.whole(top).div(Fraction.whole(bottom)) }
+
+test "a fraction prints in lowest terms" {
+  expect "{ratio(-14, 4)} {ratio(6, 2)} {ratio(0, 9)}" == "-7/2 3 0"
+}
+
+test "arithmetic is exact past 64 bits" {
+  largest = Fraction.whole(Int.max_value())
+  expect "{largest.mul(largest).add(ratio(1, 3)).sub(largest.mul(largest)).half()}" == "1/6"
+}
+
+test "reducing keeps the value" (top: Int, bottom: u32) {
+  fraction = ratio(top, Int(bottom) + 1)
+  expect fraction.reduced().equals(fraction)
+}
+
+test "1/2 + 1/6 + 1/12 and so on to n terms is n/(n + 1)" {
+  count = each(0..40)
+  terms = List.filled_by(count, index => ratio(1, (index + 1) * (index + 2)))
+  expect sum(terms) == ratio(count, count + 1)
+}
