@@ -29,12 +29,19 @@ pub fn Line.between(left: Point, right: Point) -> Line {
 
 // Returns how far `point` is above the line, times the line's run to keep it whole.
 pub fn Line.clearance(self, point: Point) -> Integer {
-  claim result.value()
-    == (point.elevation - @through.elevation) * @run - (point.offset - @through.offset) * @rise
+  claim result.value() == @exact_clearance(point)
 
   up = Integer.from_i128(i128(point.elevation) - @through.elevation)
   across = Integer.from_i128(i128(point.offset) - @through.offset)
   up.mul(Integer.from_i128(@run)).sub(across.mul(Integer.from_i128(@rise)))
+}
+
+pub spec fn Line.exact_clearance(self, point: Point) -> Int {
+  (point.elevation - @through.elevation) * @run - (point.offset - @through.offset) * @rise
+}
+
+pub spec fn ExactPoint.is_right_of(self, point: Point) -> Bool {
+  @offset.top() > point.offset * @offset.bottom()
 }
 
 // Whether the point is on the line through `start` that gains `rise` for each `run`.
@@ -52,8 +59,13 @@ pub spec fn ExactPoint.is_on_segment(self, left: Point, right: Point) -> Bool {
 // Returns where the line meets a segment that starts off it, and ends on it or on its other side.
 pub fn Line.crossing(self, left: Point, right: Point) -> ExactPoint {
   require left.offset < right.offset
-  require @clearance(left).sign() != 0, @clearance(left).sign() != @clearance(right).sign()
+  proved require @exact_clearance(left) > 0 >= @exact_clearance(right)
+    or @exact_clearance(left) < 0 <= @exact_clearance(right)
   claim result.is_on_line(@through, @run, @rise) and result.is_on_segment(left, right)
+  spec near = @exact_clearance(left).abs()
+  spec far = @exact_clearance(right).abs()
+  claim result.offset.top() == far * left.offset + near * right.offset
+  claim result.offset.bottom() == near + far
 
   // The crossing is an average of the ends, each weighted by the other's distance from the line.
   left_weight = @clearance(right).abs()

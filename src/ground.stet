@@ -1,0 +1,47 @@
+// A surveyed ground profile. It's straight between its points, and unknown beyond its ends.
+import ./geometry { Line, Point }
+
+// Segment n joins points n and n + 1.
+pub type Ground { pub readonly points: List<Point> }
+  claim @points.size >= 2
+  claim every right in 0..@points.size {
+    every left in 0..right { @points[left].offset < @points[right].offset }
+  }
+
+// Returns none unless there are two points or more, each to the right of the one before.
+pub fn Ground.of(take points: List<Point>) -> Ground? {
+  if points.size < 2 { return none }
+  for next in 1..points.size {
+    invariant every right in 0..next {
+      every left in 0..right { points[left].offset < points[right].offset }
+    }
+
+    if points[next - 1].offset >= points[next].offset { return none }
+  }
+
+  Ground { points }
+}
+
+pub spec fn Ground.covers(self, offset: Int) -> Bool {
+  @points[0].offset <= offset <= @points[@points.size - 1].offset
+}
+
+// Returns the first segment that reaches this offset, or none if the offset wasn't surveyed.
+pub fn Ground.segment_at(self, offset: Int) -> Int? {
+  claim (result is not none) == @covers(offset)
+  claim if result is some(segment) {
+    0 <= segment < @points.size - 1
+      and @points[segment].offset <= offset <= @points[segment + 1].offset
+  }
+
+  if offset < @points[0].offset { return none }
+  for segment in 0..@points.size - 1 {
+    if offset <= @points[segment + 1].offset { return segment }
+  }
+
+  none
+}
+
+pub fn Ground.line(self, segment: Int) -> Line {
+  Line.between(@points[segment], @points[segment + 1])
+}
