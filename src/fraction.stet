@@ -40,6 +40,14 @@ pub fn Fraction.is_less_than(self, other: Fraction) -> Bool {
   @sub(other).sign() < 0
 }
 
+pub fn Fraction.min(self, other: Fraction) -> Fraction {
+  if other.is_less_than(self) { other } else { self }
+}
+
+pub fn Fraction.max(self, other: Fraction) -> Fraction {
+  if @is_less_than(other) { other } else { self }
+}
+
 pub fn Fraction.neg(self) -> Fraction {
   claim result.top() == -@top() and result.bottom() == @bottom()
 

@@ -1,0 +1,105 @@
+// Measures the areas to dig and to fill between the ground and the finished road.
+import ./earthwork { Earthwork }
+import ./fraction { Fraction }
+import ./geometry { ExactPoint }
+import ./ground { Ground }
+
+// The road's outline has to run from left to right, within the surveyed ground. The space between
+// them is cut into upright strips at each corner of either, so that both are straight in a strip.
+pub fn between(ground: Ground, outline: [ExactPoint]) -> Earthwork {
+  var strips = List<Earthwork>(), ground_at = 1, road_at = 1
+  while ground_at < ground.points.size and road_at < outline.size {
+    earth = Segment {
+      left: ground.points[ground_at - 1].exact(),
+      right: ground.points[ground_at].exact(),
+    }
+
+    road = Segment { left: outline[road_at - 1], right: outline[road_at] }
+    if overlap(earth, road) is some(areas) { strips.push(areas) }
+    if earth.right.offset.is_less_than(road.right.offset) { ground_at += 1 } else { road_at += 1 }
+  }
+
+  if road_at < outline.size { panic("the outline runs past the surveyed ground") }
+
+  earthwork.total(strips)
+}
+
+type Segment { left: ExactPoint, right: ExactPoint }
+
+fn Segment.elevation_at(self, offset: Fraction) -> Fraction {
+  share = offset.sub(@left.offset).div(@right.offset.sub(@left.offset))
+  @left.elevation.add(@right.elevation.sub(@left.elevation).mul(share))
+}
+
+// Returns the strip that both segments span, or none if it has no width, as under a curb's face.
+fn overlap(earth: Segment, road: Segment) -> Earthwork? {
+  left = earth.left.offset.max(road.left.offset)
+  right = earth.right.offset.min(road.right.offset)
+  if not left.is_less_than(right) { return none }
+
+  left_depth = earth.elevation_at(left).sub(road.elevation_at(left))
+  right_depth = earth.elevation_at(right).sub(road.elevation_at(right))
+  strip(right.sub(left), left_depth, right_depth)
+}
+
+// A depth is how far the road is below the ground, so it's negative in a fill.
+fn strip(width: Fraction, left_depth: Fraction, right_depth: Fraction) -> Earthwork {
+  require width.sign() > 0
+
+  // Any digging is counted, however much filling is beside it, and the other way around.
+  claim (result.cut.top() > 0) == (left_depth.top() > 0 or right_depth.top() > 0)
+  claim (result.fill.top() > 0) == (left_depth.top() < 0 or right_depth.top() < 0)
+
+  claim is_area_above_zero(result.cut, width, left_depth, right_depth)
+  claim is_area_above_zero(result.fill, width, left_depth.neg(), right_depth.neg())
+
+  Earthwork {
+    cut: area_above_zero(width, left_depth, right_depth),
+    fill: area_above_zero(width, left_depth.neg(), right_depth.neg()),
+  }
+}
+
+// Returns the area where a height that changes steadily from `left` to `right` is above zero.
+fn area_above_zero(width: Fraction, left: Fraction, right: Fraction) -> Fraction {
+  require width.sign() > 0
+  claim (result.top() > 0) == (left.top() > 0 or right.top() > 0)
+  claim is_area_above_zero(result, width, left, right)
+
+  if left.sign() <= 0 and right.sign() <= 0 { return Fraction.whole(0) }
+  if right.sign() < 0 { return triangle(width, left, right) }
+  if left.sign() < 0 { return triangle(width, right, left) }
+  left.add(right).half().mul(width)
+}
+
+fn triangle(width: Fraction, high: Fraction, low: Fraction) -> Fraction {
+  require width.sign() > 0, high.sign() > 0, low.sign() < 0
+  claim result.top() > 0 and is_triangle(result, width, high, low)
+
+  base = width.mul(high).div(high.sub(low))
+  base.mul(high).half()
+}
+
+spec fn is_area_above_zero(
+  area: Fraction,
+  width: Fraction,
+  left: Fraction,
+  right: Fraction,
+) -> Bool {
+  if left.top() > 0 > right.top() { return is_triangle(area, width, left, right) }
+  if right.top() > 0 > left.top() { return is_triangle(area, width, right, left) }
+  if left.top() > 0 or right.top() > 0 { return is_trapezoid(area, width, left, right) }
+  area.top() == 0
+}
+
+// Whether 2 * area == width * (left + right), with the denominators multiplied out.
+spec fn is_trapezoid(area: Fraction, width: Fraction, left: Fraction, right: Fraction) -> Bool {
+  2 * area.top() * width.bottom() * left.bottom() * right.bottom()
+    == width.top() * (left.top() * right.bottom() + right.top() * left.bottom()) * area.bottom()
+}
+
+// Whether 2 * area * (high - low) == width * high * high, with the denominators multiplied out.
+spec fn is_triangle(area: Fraction, width: Fraction, high: Fraction, low: Fraction) -> Bool {
+  drop = high.top() * low.bottom() - low.top() * high.bottom()
+  2 * area.top() * drop * width.bottom() * high.bottom()
+    == width.top() * high.top() * high.top() * low.bottom() * area.bottom()
+}
