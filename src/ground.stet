@@ -45,3 +45,14 @@ pub fn Ground.segment_at(self, offset: Int) -> Int? {
 pub fn Ground.line(self, segment: Int) -> Line {
   Line.between(@points[segment], @points[segment + 1])
 }
+
+// Returns the ground as it's seen from the other direction, with left and right swapped.
+pub fn Ground.mirrored(self) -> Ground {
+  claim result.points.size == @points.size
+  claim every at, image in result.points {
+    original = @points[@points.size - 1 - at]
+    image.offset == -original.offset and image.elevation == original.elevation
+  }
+
+  Ground { points: @points.reversed().map(point => Point { ..point, offset: -point.offset }) }
+}

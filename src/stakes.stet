@@ -16,7 +16,7 @@ pub data Stake { work: Work, position: ExactPoint }
 pub type Outcome = staked(Stake) | slope_misses(Work) | edge_not_surveyed
 
 pub fn find(ground: Ground, edge: Point, slopes: Slopes) -> Outcome {
-  claim is_right(result, ground, edge, slopes)
+  claim is_correct(result, ground, edge, slopes)
 
   under_edge = ground.segment_at(edge.offset) else return :edge_not_surveyed
   (left, right) = (ground.points[under_edge], ground.points[under_edge + 1])

@@ -1,7 +1,7 @@
 // The rules for staking a side, which `find` is proved to follow.
 part of stakes
 
-pub spec fn is_right(outcome: Outcome, ground: Ground, edge: Point, slopes: Slopes) -> Bool {
+pub spec fn is_correct(outcome: Outcome, ground: Ground, edge: Point, slopes: Slopes) -> Bool {
   match outcome {
     :edge_not_surveyed => not ground.covers(edge.offset)
     :slope_misses(work) => is_needed(work, ground, edge) and never_meets(ground, edge, slopes, work)

@@ -1,0 +1,51 @@
+import ./helpers { profile }
+import ./stakes { Slope, Slopes }
+import ./templates { Piece, Template }
+
+// Digs at 1:1 and fills at 2:1.
+fn template(pieces: [(Int, Int)]) -> Template {
+  Template {
+    pieces: pieces.map(((width, rise)) => Piece { width, rise }),
+    slopes: Slopes { cut: Slope { run: 1, height: 1 }, fill: Slope { run: 2, height: 1 } },
+  }
+}
+
+fn half_road(pieces: [(Int, Int)]) -> HalfRoad { template(pieces).lay(0) else panic("it's small") }
+
+fn describe(outcome: Outcome) -> Text {
+  :staked(stake) = outcome else return "no stake"
+  "{stake.work.name} at {stake.position.offset}"
+}
+
+fn summary(left: [(Int, Int)], right: [(Int, Int)], earth: [(Int, Int)]) -> Text {
+  section = measure(Station {
+    distance: 0,
+    left: half_road(left),
+    right: half_road(right),
+    ground: profile(earth),
+  })
+
+  sizes = if section.areas is some(found) { "{found.cut} and {found.fill}" } else { "no areas" }
+  "{describe(section.left)}, {describe(section.right)}, {sizes}"
+}
+
+test "a road on a hillside digs on one side and fills on the other" {
+  expect summary([(12, 0)], [(12, 0)], [(-40, 10), (40, -10)]) == "cut at 16, fill at 24, 24 and 36"
+  expect summary([(12, 0)], [(12, 0)], [(-40, -10), (40, 10)]) == "fill at 24, cut at 16, 24 and 36"
+}
+
+test "a ditch can take the edge below ground, though the surface is above it" {
+  expect summary([(10, 0), (3, -3)], [(10, 0)], [(-40, -1), (40, -1)])
+    == "cut at 15, fill at 12, 4 and 43/2"
+}
+
+test "a miss on one side leaves the other's stake, but no areas" {
+  expect summary([(10, 0)], [(10, 0)], [(-14, 5), (40, 5)]) == "no stake, cut at 15, no areas"
+  expect summary([(10, 0)], [(10, 0)], [(-40, 5), (-2, 5)]) == "cut at 15, no stake, no areas"
+}
+
+test "a template that would overflow isn't laid" {
+  expect template([(1, 1)]).lay(Int.max_value()) is none
+  expect template([(1, -1)]).lay(-Int.max_value()) is none
+  expect template([(Int.max_value(), 0), (1, 0)]).lay(0) is none
+}
