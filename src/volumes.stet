@@ -1,0 +1,54 @@
+// Estimates volumes by the average end area method.
+import ./earthwork { Earthwork }
+import ./fraction { Fraction }
+import ./geometry { Millimeters }
+import ./sections { Section }
+
+// The road between two neighboring stations.
+pub data Stretch { from: Millimeters, to: Millimeters, volumes: Earthwork? }
+
+pub fn stretches(road: [Section]) -> List<Stretch> {
+  require road.size > 0, every at in 1..road.size { road[at - 1].distance < road[at].distance }
+
+  // Each stretch is counted once, and none skips a station.
+  claim result.size == road.size - 1
+  claim every at, stretch in result { joins(stretch, road[at], road[at + 1]) }
+
+  List.filled_by(road.size - 1, at => between(road[at], road[at + 1]))
+}
+
+fn between(start: Section, end: Section) -> Stretch {
+  require start.distance < end.distance
+  claim joins(result, start, end)
+
+  var stretch = Stretch { from: start.distance, to: end.distance, volumes: none }
+  if start.areas is some(first) and end.areas is some(second) {
+    length = Fraction.whole(end.distance).sub(Fraction.whole(start.distance))
+    stretch.volumes = Earthwork {
+      cut: first.cut.add(second.cut).half().mul(length),
+      fill: first.fill.add(second.fill).half().mul(length),
+    }
+  }
+
+  stretch
+}
+
+// Adds up the stretches that have volumes.
+pub fn total(road: [Stretch]) -> Earthwork {
+  earthwork.total(road.filter_map(stretch => stretch.volumes))
+}
+
+spec fn joins(stretch: Stretch, start: Section, end: Section) -> Bool {
+  if stretch.from != start.distance or stretch.to != end.distance { return false }
+  first = start.areas else return stretch.volumes is none
+  second = end.areas else return stretch.volumes is none
+  stretch.volumes is some(volumes)
+    and is_average_times(volumes.cut, first.cut, second.cut, stretch.to - stretch.from)
+    and is_average_times(volumes.fill, first.fill, second.fill, stretch.to - stretch.from)
+}
+
+// Whether 2 * volume == (first + second) * length, with the denominators multiplied out.
+spec fn is_average_times(volume: Fraction, first: Fraction, second: Fraction, length: Int) -> Bool {
+  2 * volume.top() * first.bottom() * second.bottom()
+    == (first.top() * second.bottom() + second.top() * first.bottom()) * length * volume.bottom()
+}
