@@ -1,0 +1,194 @@
+// Reads a job file. It's a series of blocks, each headed by a `template` or a `station` line.
+import ./geometry { Millimeters, Point }
+import ./ground { Ground }
+import ./sections { Station }
+import ./stakes { Slope, Slopes }
+import ./templates { HalfRoad, Piece, Template }
+
+pub data Mistake { line: Int?, message: Text }
+
+// Returns one station or more, in order along the road.
+pub fn parse(input: [u8]) -> List<Station> {
+  lines = read_lines(input)
+  var known = Map<Text, Template>(), stations = List<Station>(), start = 0
+  while start < lines.size {
+    head = lines[start]
+    rest = lines[start + 1..]
+    body = rest[..rest.find_where(line => line.keyword is :template | :station) else rest.size]
+    match head.keyword {
+      :template => add_template(edit known, head, body)
+      :station => add_station(edit stations, known, head, body)
+      else => fail head.mistake("expected a template or a station to begin before this line")
+    }
+
+    start += 1 + body.size
+  }
+
+  if stations.is_empty() {
+    fail Mistake { line: none, message: "the job has no stations" }
+  }
+
+  stations
+}
+
+table Keyword | operands: Str {
+  template    | "NAME"
+  surface     | "WIDTH RISE"
+  ditch       | "WIDTH RISE"
+  cut         | "RUN:HEIGHT"
+  fill        | "RUN:HEIGHT"
+  station     | "DISTANCE"
+  road        | "ELEVATION TEMPLATE [RIGHT_TEMPLATE]"
+  ground      | "OFFSET ELEVATION"
+}
+
+type Line { number: Int, keyword: Keyword, operands: List<Str> }
+
+// Leaves out comments and blank lines. A comment may be in any encoding.
+fn read_lines(input: [u8]) -> List<Line> {
+  byte_order_mark = "\u{feff}"
+  var lines = List<Line>(), number = 0
+  for raw in (input.strip_prefix(byte_order_mark) else input).split('\n') {
+    number += 1
+    (content, _) = raw.cut('#')
+    text = content.utf8() else fail Mistake { line: number, message: "this isn't UTF-8 text" }
+    var words = text.words().list()
+    if words.is_empty() { continue }
+
+    first = words.remove(0)
+    keyword = Keyword.from_name(first) else {
+      choices = Keyword.all.map(choice => choice.name).join(", ")
+      fail Mistake { line: number, message: "'{first}' isn't one of {choices}" }
+    }
+
+    lines.push(Line { number, keyword, operands: words })
+  }
+
+  lines
+}
+
+fn add_template(edit known: Map<Text, Template>, head: Line, body: [Line]) {
+  [name] = head.operands else fail head.wrong_operands()
+  if known.has(name) {
+    fail head.mistake("there's already a template named '{name}'")
+  }
+
+  allow_only([:surface, :ditch, :cut, :fill], head, body)
+  if not body.any(line => line.keyword is :surface) { fail head.lacks(:surface) }
+
+  known[name] = Template {
+    pieces: body.filter(line => line.keyword is :surface | :ditch).map(line => line.piece()),
+    slopes: Slopes {
+      cut: only_line(:cut, head, body).slope(),
+      fill: only_line(:fill, head, body).slope(),
+    },
+  }
+}
+
+fn add_station(edit stations: List<Station>, known: Map<Text, Template>, head: Line, body: [Line]) {
+  [word] = head.operands else fail head.wrong_operands()
+  distance = head.millimeters(word)
+  if stations.last() is some(previous) and distance <= previous.distance {
+    fail head.mistake("stations have to increase, but {distance} follows {previous.distance}")
+  }
+
+  allow_only([:road, :ground], head, body)
+  (left, right) = only_line(:road, head, body).halves(known)
+  stations.push(Station { distance, left, right, ground: read_ground(head, body) })
+}
+
+fn read_ground(head: Line, body: [Line]) -> Ground {
+  var points = List<Point>()
+  for line in body {
+    if line.keyword is not :ground { continue }
+    point = line.point()
+    if points.last() is some(previous) and point.offset <= previous.offset {
+      fail line.mistake("offsets have to increase, but {point.offset} follows {previous.offset}")
+    }
+
+    points.push(point)
+  }
+
+  if points.size < 2 {
+    fail head.mistake("this station needs at least two 'ground' lines")
+  }
+
+  Ground.of(points) else panic("the points' number and order were just checked")
+}
+
+fn allow_only(allowed: [Keyword], head: Line, body: [Line]) {
+  if body.first_where(line => not allowed.has(line.keyword)) is some(stray) {
+    fail stray.mistake("'{stray.keyword.name}' doesn't belong in a {head.keyword.name}")
+  }
+}
+
+fn only_line(keyword: Keyword, head: Line, body: [Line]) -> Line {
+  match body.filter(line => line.keyword == keyword) {
+    [] => fail head.lacks(keyword)
+    [line] => line
+    [_, second, ..] =>
+      fail second.mistake("this {head.keyword.name} already has a '{keyword.name}' line")
+  }
+}
+
+fn Line.piece(self) -> Piece {
+  [width_word, rise_word] = @operands else fail @wrong_operands()
+  width = @millimeters(width_word)
+  if width < 0 {
+    fail @mistake("a width is measured outward, so it can't be negative")
+  }
+
+  Piece { width, rise: @millimeters(rise_word) }
+}
+
+type RatioTerm = Decimal(9)
+
+fn Line.slope(self) -> Slope {
+  [word] = @operands else fail @wrong_operands()
+  (run_word, some(height_word)) = word.cut(':') else fail @wrong_operands()
+  Slope { run: @ratio_term(run_word).units, height: @ratio_term(height_word).units }
+}
+
+fn Line.ratio_term(self, word: Str) -> RatioTerm {
+  if RatioTerm.read(word) is some(term) and term > 0 { return term }
+  fail @mistake(
+    "a slope is two numbers above 0, as in 1.5:1, with up to 9 digits on each side of the point"
+  )
+}
+
+// Returns the left side and the right.
+fn Line.halves(self, known: Map<Text, Template>) -> (HalfRoad, HalfRoad) {
+  (word, left, right) = match @operands {
+    [first, both] => (first, both, both)
+    [first, second, third] => (first, second, third)
+    else => fail @wrong_operands()
+  }
+
+  elevation = @millimeters(word)
+  (@half_road(known, left, elevation), @half_road(known, right, elevation))
+}
+
+fn Line.half_road(self, known: Map<Text, Template>, name: Str, elevation: Millimeters) -> HalfRoad {
+  template = known.get(name) else fail @mistake("no template named '{name}' comes before this line")
+  template.lay(elevation) else fail @mistake("'{name}' reaches too far for 64-bit millimeters")
+}
+
+fn Line.point(self) -> Point {
+  [offset, elevation] = @operands else fail @wrong_operands()
+  Point { offset: @millimeters(offset), elevation: @millimeters(elevation) }
+}
+
+fn Line.millimeters(self, word: Str) -> Millimeters {
+  if word.to_int() is some(number) and Millimeters.of(number) is some(length) { return length }
+  fail @mistake("'{word}' isn't a whole number of millimeters, or is too large")
+}
+
+fn Line.mistake(self, message: Str) -> Mistake { Mistake { line: @number, message } }
+
+fn Line.wrong_operands(self) -> Mistake {
+  @mistake("expected '{@keyword.name} {@keyword.operands}'")
+}
+
+fn Line.lacks(self, keyword: Keyword) -> Mistake {
+  @mistake("this {@keyword.name} needs a '{keyword.name}' line")
+}

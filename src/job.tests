@@ -1,0 +1,90 @@
+import ./helpers { point }
+
+const sample = """
+  template lane
+    surface 3000 -60
+    ditch 900 -300  # down to the ditch's bottom
+    cut 1.5:1
+    fill 3:1
+
+  station 0
+    road 1000 lane
+    ground -9000 1200
+    ground 9000 800
+  """
+
+// Returns the mistake in the sample when one of its lines is replaced.
+fn with_line(number: Int, replacement: Str) -> Text {
+  var lines = sample.lines()
+  lines[number - 1] = replacement
+  _ = parse(lines.join("\n")) catch mistake { return "{mistake.line else 0}: {mistake.message}" }
+  "accepted"
+}
+
+test "a station holds its template and its ground" {
+  station = parse(sample)[0]
+  expect station.left == station.right
+  expect station.left.corners == [point(0, 1000), point(3000, 940), point(3900, 640)]
+  expect 2 * station.left.slopes.cut.run == 3 * station.left.slopes.cut.height
+  expect station.left.slopes.fill.run == 3 * station.left.slopes.fill.height
+  expect station.ground.points == [point(-9000, 1200), point(9000, 800)]
+}
+
+test "each side may have its own template" {
+  wide = "template wide\nsurface 5000 0\ncut 1:1\nfill 1:1\n"
+  station = parse(wide + sample.replace("1000 lane", "1000 lane wide"))[0]
+  expect (station.left.edge(), station.right.edge()) == (point(3900, 640), point(5000, 1000))
+}
+
+test "a file from Windows reads the same" {
+  expect parse("\u{feff}{sample.replace("\n", "\r\n").replace(" ", "\t")}") == parse(sample)
+}
+
+test "only a comment may hold bytes that aren't UTF-8" {
+  expect parse(concat([sample, " # 5", [0xb0]])) == parse(sample)
+  expect parse([0xb0]) fails Mistake { line: 1, message: "this isn't UTF-8 text" }
+}
+
+test "a job needs a station" {
+  expect parse(each("", "# nothing")) fails Mistake {
+    line: none,
+    message: "the job has no stations",
+  }
+}
+
+test "mistakes in a template" {
+  expect with_line(1, "") == "2: expected a template or a station to begin before this line"
+  expect with_line(1, "template") == "1: expected 'template NAME'"
+  expect with_line(2, "") == "1: this template needs a 'surface' line"
+  expect with_line(2, "surface -1 0") == "2: a width is measured outward, so it can't be negative"
+  expect with_line(3, "ditch 1") == "3: expected 'ditch WIDTH RISE'"
+  expect with_line(4, "cut 2") == "4: expected 'cut RUN:HEIGHT'"
+  expect with_line(5, "") == "1: this template needs a 'fill' line"
+  expect with_line(6, "cut 1:1") == "6: this template already has a 'cut' line"
+  expect with_line(6, "ground 0 0") == "6: 'ground' doesn't belong in a template"
+  expect with_line(6, "template lane") == "6: there's already a template named 'lane'"
+}
+
+test "a slope is neither flat nor upright, and is never rounded" {
+  ratio = each("0:1", "1:0", "-2:1", "2:", "1:2:3", "1.0000000001:1", "99999999999:1")
+  expect with_line(4, "cut {ratio}").starts_with("4: a slope is two numbers above 0")
+}
+
+test "mistakes in a station" {
+  expect with_line(8, "") == "7: this station needs a 'road' line"
+  expect with_line(8, "road 0") == "8: expected 'road ELEVATION TEMPLATE [RIGHT_TEMPLATE]'"
+  expect with_line(8, "road 0 lame") == "8: no template named 'lame' comes before this line"
+  expect with_line(8, "road -9223372036854775807 lane")
+    == "8: 'lane' reaches too far for 64-bit millimeters"
+  expect with_line(9, "") == "7: this station needs at least two 'ground' lines"
+  expect with_line(9, "fill 1:1") == "9: 'fill' doesn't belong in a station"
+  expect with_line(9, "grund 0 0").starts_with("9: 'grund' isn't one of template, surface,")
+  expect with_line(9, "ground 9000 0") == "10: offsets have to increase, but 9000 follows 9000"
+  expect with_line(10, "ground 0 0\nstation 0") == "11: stations have to increase, but 0 follows 0"
+}
+
+test "lengths are whole millimeters" {
+  word = each("1.5", "1,000", "9223372036854775808", "-9223372036854775808")
+  expect with_line(9, "ground {word} 0")
+    == "9: '{word}' isn't a whole number of millimeters, or is too large"
+}
