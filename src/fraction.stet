@@ -96,6 +96,13 @@ pub fn Fraction.half(self) -> Fraction {
   Fraction { numerator: @numerator, denominator: @denominator.mul_int(2) }
 }
 
+// Returns the nearest whole number. A tie goes away from zero.
+pub fn Fraction.rounded(self) -> Integer {
+  claim -@bottom() <= 2 * (result.value() * @bottom() - @top()) <= @bottom()
+
+  @numerator.div_rounded(@denominator, :half_up) else panic("a denominator is never 0")
+}
+
 // Returns the same number in lowest terms.
 pub fn Fraction.reduced(self) -> Fraction {
   common = @numerator.magnitude.gcd(@denominator.magnitude).to_integer()

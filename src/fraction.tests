@@ -19,3 +19,8 @@ test "1/2 + 1/6 + 1/12 and so on to n terms is n/(n + 1)" {
   terms = List.filled_by(count, index => ratio(1, (index + 1) * (index + 2)))
   expect sum(terms) == ratio(count, count + 1)
 }
+
+test "a tie is rounded away from zero" {
+  expect [ratio(5, 2), ratio(-5, 2), ratio(-1, 3), ratio(5, 3)].map(number => "{number.rounded()}")
+    == ["3", "-3", "0", "2"]
+}

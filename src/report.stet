@@ -1,0 +1,121 @@
+// Writes the tables of stakes, areas and volumes. This is the only place where numbers are rounded.
+import unicode
+import ./earthwork { Earthwork }
+import ./fraction { Fraction }
+import ./sections { Section }
+import ./stakes { Outcome, Work }
+import ./volumes
+
+pub fn tables(road: [Section]) -> Text {
+  [stake_table(road), area_table(road), volume_table(road)].join("\n")
+}
+
+// Returns a line for each side that couldn't be staked.
+pub fn misses(road: [Section]) -> List<Text> {
+  claim result.is_empty()
+    == road.all(section => section.left is :staked(_) and section.right is :staked(_))
+
+  var lines = List<Text>()
+  for section in road {
+    if problem(section.left) is some(text) {
+      lines.push("station {section.distance}, left: {text}")
+    }
+
+    if problem(section.right) is some(text) {
+      lines.push("station {section.distance}, right: {text}")
+    }
+  }
+
+  lines
+}
+
+table problem(outcome: Outcome) -> Str? {
+  :staked(_)         => none
+  :slope_misses(_)   => "the slope misses the surveyed ground"
+  :edge_not_surveyed => "the edge is outside the surveyed ground"
+}
+
+table slope_name(work: Work) -> Str {
+  :cut       => "cut"
+  :fill      => "fill"
+  :on_ground => "none"
+}
+
+fn stake_table(road: [Section]) -> Text {
+  var rows: List<List<Text>> = [["station", "side", "slope", "offset", "elevation"]]
+  for section in road {
+    rows.push(stake_row(section.distance, "left", section.left))
+    rows.push(stake_row(section.distance, "right", section.right))
+  }
+
+  "Stakes (mm)\n" + unicode.format_table(rows, [:right, :left, :left, :right, :right])
+}
+
+fn stake_row(distance: Int, side: Str, outcome: Outcome) -> List<Text> {
+  var row: List<Text> = ["{distance}", side]
+  row.append(match outcome {
+    :staked(stake) => [
+      slope_name(stake.work),
+      figure(stake.position.offset, :length),
+      figure(stake.position.elevation, :length),
+    ]
+    :slope_misses(work) => [slope_name(work), "-", "-"]
+    :edge_not_surveyed => ["-", "-", "-"]
+  })
+
+  if problem(outcome) is some(text) { row.push(text) }
+  row
+}
+
+fn area_table(road: [Section]) -> Text {
+  var rows: List<List<Text>> = [["station", "cut", "fill"]]
+  for section in road {
+    rows.push(amounts_row(["{section.distance}"], section.areas, :area))
+  }
+
+  "Areas (m2)\n" + unicode.format_table(rows, [:right, :right, :right])
+}
+
+fn volume_table(road: [Section]) -> Text {
+  stretches = volumes.stretches(road)
+  var rows: List<List<Text>> = [["from", "to", "cut", "fill"]]
+  for stretch in stretches {
+    rows.push(amounts_row(["{stretch.from}", "{stretch.to}"], stretch.volumes, :volume))
+  }
+
+  // If nothing was measured, a total of 0 would read as no work to do.
+  unknown = stretches.count(stretch => stretch.volumes is none)
+  total: Earthwork? = if unknown < stretches.size { volumes.total(stretches) } else { none }
+  var total_row = amounts_row(["total", ""], total, :volume)
+  if stretches.is_empty() { total_row.push("a volume needs two stations") }
+  if unknown > 0 {
+    total_row.push(
+      "INCOMPLETE: leaves out {unknown} of {stretches.size.with_noun("stretch", "stretches")}"
+    )
+  }
+
+  rows.push(total_row)
+  "Volumes (m3)\n" + unicode.format_table(rows, [:right, :right, :right, :right])
+}
+
+fn amounts_row(take labels: List<Text>, amounts: Earthwork?, dimension: Dimension) -> List<Text> {
+  known = amounts else return labels + ["-", "-"]
+  labels + [figure(known.cut, dimension), figure(known.fill, dimension)]
+}
+
+type Dimension = length | area | volume
+
+fn figure(value: Fraction, dimension: Dimension) -> Text {
+  match dimension {
+    :length => "{value.rounded()}"
+    :area => to_three_places(value.div(Fraction.whole(1_000_000)))
+    :volume => to_three_places(value.div(Fraction.whole(1_000_000_000)))
+  }
+}
+
+fn to_three_places(value: Fraction) -> Text {
+  require value.sign() >= 0
+
+  digits = "{value.mul(Fraction.whole(1000)).rounded()}".pad_start(4, '0')
+  "{digits[..digits.size - 3]}.{digits[digits.size - 3..]}"
+}
