@@ -1,4 +1,4 @@
-// cutfill [FILE]
+// cutfill [--exact] [FILE]
 //
 // Reads a job from the named file or standard input, and prints its stakes, areas and volumes.
 import cli
@@ -11,6 +11,7 @@ import ./sections
 // Finds where a road's side slopes meet the ground, and totals the digging and filling.
 data Options {
   file: cli.FileOrDash?,  // the job's templates and stations, or standard input if it's left out
+  exact: Bool,            // print exact fractions of mm, mm2 and mm3, and round nothing
 }
 
 Options is cli.Cli { file as "FILE" }
@@ -28,7 +29,8 @@ fn main() -> u8 {
   }
 
   road = stations.map(station => sections.measure(station))
-  io.with_stdout(add => add(report.tables(road))) catch e {
+  notation: report.Notation = if options.exact { :exact } else { :rounded }
+  io.with_stdout(add => add(report.tables(road, notation))) catch e {
     return complain(exit_output_lost, "the output is incomplete: {e}")
   }
 

@@ -80,6 +80,40 @@ test "misses are reported, and the rest of the road is still measured" with scen
   })
 }
 
+test "--exact rounds nothing" with scenarios {
+  input = level_job([1, -1]).replace("cut 2:1", "cut 1:3")
+  stdout = """
+    Stakes (mm)
+    station  side   slope   offset  elevation
+          0  left   cut    12001/3          1
+          0  right  cut    12001/3          1
+      10000  left   fill      4003         -1
+      10000  right  fill      4003         -1
+
+    Areas (mm2)
+    station      cut  fill
+          0  24001/3     0
+      10000        0  8003
+
+    Volumes (mm3)
+     from     to          cut      fill
+        0  10000  120005000/3  40015000
+    total         120005000/3  40015000
+
+    """
+  with_tool(() => {
+    expect run_command("--exact", input: input) == CommandResult { stdout }
+  })
+}
+
+test "a total is rounded once, and isn't the sum of rounded rows" with scenarios {
+  // Each of the 100 stretches holds 0.08002 cubic meters, which prints as 0.080.
+  input = level_job(List.filled(101, 1))
+  with_tool(() => {
+    expect run_command("", input: input).stdout.ends_with(" 8.002  0.000\n")
+  })
+}
+
 test "there's no total if no stretch was measured" with scenarios {
   with_tool(() => {
     expect run_command("", input: level_job([1000])).stdout
@@ -105,7 +139,8 @@ test "a damaged job is refused or measured, and never panics" (position: u16, ne
   index = Int(position) % input.size
   if new_byte is some(byte) { input[index] = byte } else { input.truncate(index) }
   stations = job.parse(input) catch _ { return }
-  expect report.tables(stations.map(station => sections.measure(station))).contains("total")
+  road = stations.map(station => sections.measure(station))
+  expect report.tables(road, :rounded).contains("total")
 }
 
 test "a reader that goes away ends the tool with 141" with scenarios {

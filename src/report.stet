@@ -6,8 +6,14 @@ import ./sections { Section }
 import ./stakes { Outcome, Work }
 import ./volumes
 
-pub fn tables(road: [Section]) -> Text {
-  [stake_table(road), area_table(road), volume_table(road)].join("\n")
+// Rounded areas and volumes are in meters. Exact ones are fractions, and stay in millimeters.
+pub table Notation | unit: Str {
+  rounded          | "m"
+  exact            | "mm"
+}
+
+pub fn tables(road: [Section], notation: Notation) -> Text {
+  [stake_table(road, notation), area_table(road, notation), volume_table(road, notation)].join("\n")
 }
 
 // Returns a line for each side that couldn't be staked.
@@ -41,23 +47,23 @@ table slope_name(work: Work) -> Str {
   :on_ground => "none"
 }
 
-fn stake_table(road: [Section]) -> Text {
+fn stake_table(road: [Section], notation: Notation) -> Text {
   var rows: List<List<Text>> = [["station", "side", "slope", "offset", "elevation"]]
   for section in road {
-    rows.push(stake_row(section.distance, "left", section.left))
-    rows.push(stake_row(section.distance, "right", section.right))
+    rows.push(stake_row(section.distance, "left", section.left, notation))
+    rows.push(stake_row(section.distance, "right", section.right, notation))
   }
 
   "Stakes (mm)\n" + unicode.format_table(rows, [:right, :left, :left, :right, :right])
 }
 
-fn stake_row(distance: Int, side: Str, outcome: Outcome) -> List<Text> {
+fn stake_row(distance: Int, side: Str, outcome: Outcome, notation: Notation) -> List<Text> {
   var row: List<Text> = ["{distance}", side]
   row.append(match outcome {
     :staked(stake) => [
       slope_name(stake.work),
-      figure(stake.position.offset, :length),
-      figure(stake.position.elevation, :length),
+      figure(stake.position.offset, :length, notation),
+      figure(stake.position.elevation, :length, notation),
     ]
     :slope_misses(work) => [slope_name(work), "-", "-"]
     :edge_not_surveyed => ["-", "-", "-"]
@@ -67,26 +73,26 @@ fn stake_row(distance: Int, side: Str, outcome: Outcome) -> List<Text> {
   row
 }
 
-fn area_table(road: [Section]) -> Text {
+fn area_table(road: [Section], notation: Notation) -> Text {
   var rows: List<List<Text>> = [["station", "cut", "fill"]]
   for section in road {
-    rows.push(amounts_row(["{section.distance}"], section.areas, :area))
+    rows.push(amounts_row(["{section.distance}"], section.areas, :area, notation))
   }
 
-  "Areas (m2)\n" + unicode.format_table(rows, [:right, :right, :right])
+  "Areas ({notation.unit}2)\n" + unicode.format_table(rows, [:right, :right, :right])
 }
 
-fn volume_table(road: [Section]) -> Text {
+fn volume_table(road: [Section], notation: Notation) -> Text {
   stretches = volumes.stretches(road)
   var rows: List<List<Text>> = [["from", "to", "cut", "fill"]]
   for stretch in stretches {
-    rows.push(amounts_row(["{stretch.from}", "{stretch.to}"], stretch.volumes, :volume))
+    rows.push(amounts_row(["{stretch.from}", "{stretch.to}"], stretch.volumes, :volume, notation))
   }
 
   // If nothing was measured, a total of 0 would read as no work to do.
   unknown = stretches.count(stretch => stretch.volumes is none)
   total: Earthwork? = if unknown < stretches.size { volumes.total(stretches) } else { none }
-  var total_row = amounts_row(["total", ""], total, :volume)
+  var total_row = amounts_row(["total", ""], total, :volume, notation)
   if stretches.is_empty() { total_row.push("a volume needs two stations") }
   if unknown > 0 {
     total_row.push(
@@ -95,17 +101,23 @@ fn volume_table(road: [Section]) -> Text {
   }
 
   rows.push(total_row)
-  "Volumes (m3)\n" + unicode.format_table(rows, [:right, :right, :right, :right])
+  "Volumes ({notation.unit}3)\n" + unicode.format_table(rows, [:right, :right, :right, :right])
 }
 
-fn amounts_row(take labels: List<Text>, amounts: Earthwork?, dimension: Dimension) -> List<Text> {
+fn amounts_row(
+  take labels: List<Text>,
+  amounts: Earthwork?,
+  dimension: Dimension,
+  notation: Notation,
+) -> List<Text> {
   known = amounts else return labels + ["-", "-"]
-  labels + [figure(known.cut, dimension), figure(known.fill, dimension)]
+  labels + [figure(known.cut, dimension, notation), figure(known.fill, dimension, notation)]
 }
 
 type Dimension = length | area | volume
 
-fn figure(value: Fraction, dimension: Dimension) -> Text {
+fn figure(value: Fraction, dimension: Dimension, notation: Notation) -> Text {
+  if notation is :exact { return "{value}" }
   match dimension {
     :length => "{value.rounded()}"
     :area => to_three_places(value.div(Fraction.whole(1_000_000)))
