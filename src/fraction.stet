@@ -114,13 +114,22 @@ fn without_factor(number: Integer, factor: Integer) -> Integer {
   division.quotient
 }
 
-// Returns the sum in lowest terms. A running total's denominator would grow with each term and slow
-// every later addition, so this adds up each half separately.
+// Past this size, finding a common factor takes longer than carrying it along.
+const max_bits_to_reduce = 4096
+
+// A running total's denominator would grow with each term and slow every later addition, so this
+// adds up each half separately.
 pub fn sum(terms: [Fraction]) -> Fraction {
-  match terms {
+  total = match terms {
     [] => Fraction.whole(0)
-    [only] => only.reduced()
-    else => sum(terms[..terms.size / 2]).add(sum(terms[terms.size / 2..])).reduced()
+    [only] => only
+    else => sum(terms[..terms.size / 2]).add(sum(terms[terms.size / 2..]))
+  }
+
+  if total.denominator.magnitude.bit_length() <= max_bits_to_reduce {
+    total.reduced()
+  } else {
+    total
   }
 }
 

@@ -24,3 +24,9 @@ test "a tie is rounded away from zero" {
   expect [ratio(5, 2), ratio(-5, 2), ratio(-1, 3), ratio(5, 3)].map(number => "{number.rounded()}")
     == ["3", "-3", "0", "2"]
 }
+
+test "a sum that's too long to reduce is still exact" {
+  terms = List.filled_by(200, index => ratio(1, Int.max_value() - index))
+  expect sum(terms).denominator.magnitude.bit_length() > max_bits_to_reduce
+  expect "{sum(terms + [ratio(2, 3)] + terms.map(term => term.neg()))}" == "2/3"
+}
