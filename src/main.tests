@@ -84,21 +84,21 @@ test "--exact rounds nothing" with scenarios {
   input = level_job([1, -1]).replace("cut 2:1", "cut 1:3")
   stdout = """
     Stakes (mm)
-    station  side   slope   offset  elevation
-          0  left   cut    12001/3          1
-          0  right  cut    12001/3          1
-      10000  left   fill      4003         -1
-      10000  right  fill      4003         -1
+    station\tside\tslope\toffset\televation
+    0\tleft\tcut\t12001/3\t1
+    0\tright\tcut\t12001/3\t1
+    10000\tleft\tfill\t4003\t-1
+    10000\tright\tfill\t4003\t-1
 
     Areas (mm2)
-    station      cut  fill
-          0  24001/3     0
-      10000        0  8003
+    station\tcut\tfill
+    0\t24001/3\t0
+    10000\t0\t8003
 
     Volumes (mm3)
-     from     to          cut      fill
-        0  10000  120005000/3  40015000
-    total         120005000/3  40015000
+    from\tto\tcut\tfill
+    0\t10000\t120005000/3\t40015000
+    total\t\t120005000/3\t40015000
 
     """
   with_tool(() => {

@@ -54,7 +54,7 @@ fn stake_table(road: [Section], notation: Notation) -> Text {
     rows.push(stake_row(section.distance, "right", section.right, notation))
   }
 
-  "Stakes (mm)\n" + unicode.format_table(rows, [:right, :left, :left, :right, :right])
+  "Stakes (mm)\n" + layout(rows, [:right, :left, :left, :right, :right], notation)
 }
 
 fn stake_row(distance: Int, side: Str, outcome: Outcome, notation: Notation) -> List<Text> {
@@ -79,7 +79,7 @@ fn area_table(road: [Section], notation: Notation) -> Text {
     rows.push(amounts_row(["{section.distance}"], section.areas, :area, notation))
   }
 
-  "Areas ({notation.unit}2)\n" + unicode.format_table(rows, [:right, :right, :right])
+  "Areas ({notation.unit}2)\n" + layout(rows, [:right, :right, :right], notation)
 }
 
 fn volume_table(road: [Section], notation: Notation) -> Text {
@@ -101,7 +101,7 @@ fn volume_table(road: [Section], notation: Notation) -> Text {
   }
 
   rows.push(total_row)
-  "Volumes ({notation.unit}3)\n" + unicode.format_table(rows, [:right, :right, :right, :right])
+  "Volumes ({notation.unit}3)\n" + layout(rows, [:right, :right, :right, :right], notation)
 }
 
 fn amounts_row(
@@ -112,6 +112,15 @@ fn amounts_row(
 ) -> List<Text> {
   known = amounts else return labels + ["-", "-"]
   labels + [figure(known.cut, dimension, notation), figure(known.fill, dimension, notation)]
+}
+
+// An exact total can have thousands of digits, so padding each row to match it would take gigabytes
+// on a long road.
+fn layout(rows: [List<Text>], alignments: [unicode.Align], notation: Notation) -> Text {
+  match notation {
+    :rounded => unicode.format_table(rows, alignments)
+    :exact => rows.map(row => row.join("\t") + "\n").join("")
+  }
 }
 
 type Dimension = length | area | volume

@@ -1,0 +1,30 @@
+#!/bin/sh
+set -eu
+# Runs the built program on far more data than a county road has.
+
+# 100 km of road over rough ground, which gives nearly every area its own denominator.
+awk 'BEGIN {
+  print "template t\nsurface 4800 -120\nditch 1800 -450\nditch 600 0\ncut 1.5:1\nfill 3:1"
+  for (station = 0; station < 5000; station++) {
+    print "station", station * 20000
+    print "road 100000 t"
+    for (point = -10; point <= 10; point++)
+      print "ground", point * 2000 + int(rand() * 1500), 99000 + int(rand() * 2000)
+  }
+}' > long
+"$PROGRAM" long > out
+grep -q total out
+
+# The exact total is very long, and mustn't make the other rows long too.
+"$PROGRAM" --exact long > out
+grep -q total out
+[ "$(wc -c < out)" -lt 10000000 ]
+
+# One section 100 km wide, over ground that zigzags 1 m above and below it. Each meter holds
+# a quarter of a square meter of cut, and as much fill. Each side slope adds 1/8 of cut.
+awk 'BEGIN {
+  print "template t\nsurface 50000000 0\ncut 1:2\nfill 3:1\nstation 0\nroad 0 t"
+  for (point = -50001; point <= 50001; point++) print "ground", point * 1000, point % 2 ? -1000 : 1000
+}' > wide
+"$PROGRAM" wide > out
+grep -qF ' 25000.250  25000.000' out
