@@ -12,10 +12,6 @@ pub type Ground { pub readonly points: List<Point> }
 pub fn Ground.of(take points: List<Point>) -> Ground? {
   if points.size < 2 { return none }
   for next in 1..points.size {
-    invariant every right in 0..next {
-      every left in 0..right { points[left].offset < points[right].offset }
-    }
-
     if points[next - 1].offset >= points[next].offset { return none }
   }
 

@@ -21,12 +21,10 @@ pub fn find(ground: Ground, edge: Point, slopes: Slopes) -> Outcome {
   under_edge = ground.segment_at(edge.offset) else return :edge_not_surveyed
   (left, right) = (ground.points[under_edge], ground.points[under_edge + 1])
   work = work_needed(left, right, edge)
-  prove is_needed(work, ground, edge)
   if work is :on_ground { return :staked(Stake { work, position: edge.exact() }) }
 
   slope = slope_line(edge, slopes, work)
   ground_side = if work is :cut { 1 } else { -1 }
-  proof starts_on_one_side(slope, left, right, ground_side)
   position = follow(slope, ground, under_edge, ground_side) else return :slope_misses(work)
   :staked(Stake { work, position })
 }

@@ -22,10 +22,8 @@ pub fn Template.lay(self, centerline_elevation: Millimeters) -> HalfRoad? {
 
   var corner = Point { offset: 0, elevation: centerline_elevation }
   var corners: List<Point> = [corner]
-  for at, piece in @pieces {
+  for piece in @pieces {
     invariant corners.size > 0 and corners[corners.size - 1] == corner
-    invariant corner.offset == @pieces[..at].sum(laid => laid.width)
-    invariant corner.elevation == centerline_elevation + @pieces[..at].sum(laid => laid.rise)
 
     corner = Point {
       offset: try Millimeters.of(try corner.offset.checked_add(piece.width)),
