@@ -17,3 +17,17 @@
 4. Digging and filling never cancel, within a section or between sections.
 5. A volume is the average of two neighboring sections' areas, times the distance between them.
 6. Nothing is rounded until it's printed.
+
+## Other rules that a user would notice
+- An edge that's exactly on the ground is its own stake, and its slope is printed as `none`.
+- A slope that only touches the ground has met it, even at the last surveyed point.
+- Pieces are laid in the order written, and `surface` and `ditch` pieces are measured alike. A
+  template needs at least one `surface`, and has to come before the stations that use it.
+- A piece may have no width, as a curb's face does. The ground can't be upright, and a side slope can
+  be neither upright nor flat.
+- Lengths have to fit in 64 bits. A slope's two numbers may each have up to nine decimal places.
+- The template is the finished earth. Nothing is allowed for pavement, topsoil, shrinkage, swell or
+  the road's curves.
+- Figures are rounded to the nearest, with ties going away from zero.
+- If no stretch was measured, as with a single station, the total is `-` and not 0.
+- One mistake in a job is reported, with its line, and no tables are printed.

@@ -24,7 +24,8 @@ grep -q total out
 # a quarter of a square meter of cut, and as much fill. Each side slope adds 1/8 of cut.
 awk 'BEGIN {
   print "template t\nsurface 50000000 0\ncut 1:2\nfill 3:1\nstation 0\nroad 0 t"
-  for (point = -50001; point <= 50001; point++) print "ground", point * 1000, point % 2 ? -1000 : 1000
+  for (point = -50001; point <= 50001; point++)
+    print "ground", point * 1000, point % 2 ? -1000 : 1000
 }' > wide
 "$PROGRAM" wide > out
 grep -qF ' 25000.250  25000.000' out
