@@ -1,5 +1,7 @@
 // These tests run the real main on a simulated machine.
 import server/scenarios { CommandResult, run_command, start_command }
+import ./model
+import ./random_jobs { Scale, draw_job, job_text }
 
 const example: [u8] = embed "../examples/widening.txt"
 
@@ -103,6 +105,18 @@ test "--exact rounds nothing" with scenarios {
     """
   with_tool(() => {
     expect run_command("--exact", input: input) == CommandResult { stdout }
+  })
+}
+
+test "the tables, the misses and the exit code match the model" (seed: u32, scale: Scale)
+    with scenarios {
+  sites = draw_job(seed, scale)
+  with_tool(() => {
+    for (options, is_exact) in [("", false), ("--exact", true)] {
+      model.Output { stdout, stderr, exit_code } = model.run(sites, is_exact)
+      expect run_command(options, input: job_text(sites))
+        == CommandResult { exit_code, stdout, stderr }
+    }
   })
 }
 

@@ -5,55 +5,111 @@ import big { Integer }
 pub data Side { pieces: List<(Int, Int)>, cut: (Int, Int), fill: (Int, Int) }
 pub data Site { distance: Int, elevation: Int, left: Side, right: Side, ground: List<(Int, Int)> }
 
-// Returns the lines that `--exact` prints, with one space between words.
-pub fn report(sites: [Site]) -> List<Text> {
-  var lines: List<Text> = ["Stakes (mm)", "station side slope offset elevation"]
-  var areas = List<Amounts?>()
+pub data Output { stdout: Text, stderr: Text, exit_code: u8 }
+
+// Returns all that the command should print, to the byte, and how it should exit.
+pub fn run(sites: [Site], is_exact: Bool) -> Output {
+  var stake_rows: List<Row> = [["station", "side", "slope", "offset", "elevation"]]
+  var area_rows: List<Row> = [["station", "cut", "fill"]]
+  var areas = List<Amounts?>(), stderr = ""
   for site in sites {
     ground = site.ground.map(((x, y)) => Spot { x: whole(x), y: whole(y) })
-    (left_text, left) = lay(site.left, -1, site.elevation, ground)
-    (right_text, right) = lay(site.right, 1, site.elevation, ground)
-    lines.push("{site.distance} left {left_text}")
-    lines.push("{site.distance} right {right_text}")
-    areas.push(
-      if left is some(a) and right is some(b) { enclosed(a.reversed() + b, ground) } else { none }
-    )
+    left = lay(site.left, -1, site.elevation, ground)
+    right = lay(site.right, 1, site.elevation, ground)
+    for (name, laid) in [("left", left), ("right", right)] {
+      stake_rows.push(["{site.distance}", name] + stake_cells(laid, is_exact))
+      if laid is :missed(_, why) {
+        stderr.add("cutfill: station {site.distance}, {name}: {why}\n")
+      }
+    }
+
+    var amounts: Amounts? = none
+    if left is :met(_, a) and right is :met(_, b) { amounts = enclosed(a.reversed() + b, ground) }
+    area_rows.push(["{site.distance}"] + amount_cells(amounts, 2, is_exact))
+    areas.push(amounts)
   }
 
-  lines.append(["", "Areas (mm2)", "station cut fill"])
-  for at, site in sites { lines.push("{site.distance} {show(areas[at])}") }
-  lines + ["", "Volumes (mm3)", "from to cut fill"] + volume_lines(sites, areas)
+  unit = if is_exact { "mm" } else { "m" }
+  stdout = "Stakes (mm)\n{table_text(stake_rows, [0, 3, 4], is_exact)}\n"
+    + "Areas ({unit}2)\n{table_text(area_rows, [0, 1, 2], is_exact)}\n"
+    + "Volumes ({unit}3)\n{table_text(volume_rows(sites, areas, is_exact), [0, 1, 2, 3], is_exact)}"
+  Output { stdout, stderr, exit_code: if stderr.is_empty() { 0 } else { 1 } }
 }
 
 data Spot { x: Ratio, y: Ratio }
 data Amounts { cut: Ratio, fill: Ratio }
+type Row = List<Text>
 
-fn show(amounts: Amounts?) -> Text { amounts.map(known => "{known.cut} {known.fill}") else "- -" }
+// An outline runs from the centerline to the stake.
+type Laid = met(slope: Text, outline: List<Spot>) | missed(slope: Text, why: Text)
 
-fn volume_lines(sites: [Site], areas: [Amounts?]) -> List<Text> {
-  var lines = List<Text>(), total = Amounts { cut: whole(0), fill: whole(0) }, unknown = 0
+fn stake_cells(laid: Laid, is_exact: Bool) -> Row {
+  match laid {
+    :missed(slope, why) => [slope, "-", "-", why]
+    :met(slope, outline) => {
+      stake = outline[outline.size - 1]
+      [slope] + [stake.x.abs(), stake.y].map(mm => if is_exact { "{mm}" } else { "{mm.nearest()}" })
+    }
+  }
+}
+
+// `dimensions` is 2 for areas, and 3 for volumes.
+fn amount_cells(amounts: Amounts?, dimensions: Int, is_exact: Bool) -> Row {
+  known = amounts else return ["-", "-"]
+  [known.cut, known.fill].map(amount => {
+    if is_exact { return "{amount}" }
+    var meters = amount
+    for _ in 0..dimensions { meters = meters.over(whole(1000)) }
+    parts = meters.times(whole(1000)).nearest().div_rem_floor(Integer.from_int(1000))
+      else panic("division by 0")
+    "{parts.quotient}.{parts.remainder.decimal().pad_start(3, '0')}"
+  })
+}
+
+fn volume_rows(sites: [Site], areas: [Amounts?], is_exact: Bool) -> List<Row> {
+  var rows: List<Row> = [["from", "to", "cut", "fill"]]
+  var total: Amounts? = none, unknown = 0
   for at in 1..sites.size {
     (from, to) = (sites[at - 1].distance, sites[at].distance)
+    var volumes: Amounts? = none
     if areas[at - 1] is some(a) and areas[at] is some(b) {
       half = whole(to - from).over(whole(2))
       (cut, fill) = (a.cut.plus(b.cut).times(half), a.fill.plus(b.fill).times(half))
-      total = Amounts { cut: total.cut.plus(cut), fill: total.fill.plus(fill) }
-      lines.push("{from} {to} {cut} {fill}")
+      volumes = Amounts { cut, fill }
+      so_far = total else Amounts { cut: whole(0), fill: whole(0) }
+      total = Amounts { cut: so_far.cut.plus(cut), fill: so_far.fill.plus(fill) }
     } else {
       unknown += 1
-      lines.push("{from} {to} - -")
     }
+
+    rows.push(["{from}", "{to}"] + amount_cells(volumes, 3, is_exact))
   }
 
-  var last: Text = if unknown == lines.size { "total - -" } else { "total {show(total)}" }
-  if lines.is_empty() { last.add(" a volume needs two stations") }
-  out_of = lines.size.with_noun("stretch", "stretches")
-  if unknown > 0 { last.add(" INCOMPLETE: leaves out {unknown} of {out_of}") }
-  lines + [last]
+  var last: Row = ["total", ""] + amount_cells(total, 3, is_exact)
+  if sites.size == 1 { last.push("a volume needs two stations") }
+  out_of = (sites.size - 1).with_noun("stretch", "stretches")
+  if unknown > 0 { last.push("INCOMPLETE: leaves out {unknown} of {out_of}") }
+  rows + [last]
 }
 
-// Returns a side's stake in words, and its outline if it has one. `direction` is -1 on the left.
-fn lay(side: Side, direction: Int, elevation: Int, ground: [Spot]) -> (Text, List<Spot>?) {
+fn table_text(rows: [Row], number_columns: [Int], is_exact: Bool) -> Text {
+  var text = ""
+  for row in rows {
+    padded = List.filled_by(row.size, column => {
+      var width = 0
+      for other in rows { width = max(width, other.get(column)?.size else 0) }
+      cell = row[column]
+      if number_columns.has(column) { cell.pad_start(width) } else { cell.pad_end(width) }
+    })
+
+    text.add(if is_exact { "{row.join("\t")}\n" } else { "{padded.join("  ").trim_end()}\n" })
+  }
+
+  text
+}
+
+// `direction` is -1 on the left.
+fn lay(side: Side, direction: Int, elevation: Int, ground: [Spot]) -> Laid {
   var edge = Spot { x: whole(0), y: whole(elevation) }
   var outline: List<Spot> = [edge]
   for (width, rise) in side.pieces {
@@ -62,9 +118,9 @@ fn lay(side: Side, direction: Int, elevation: Int, ground: [Spot]) -> (Text, Lis
   }
 
   (a, b) = segments(ground).first_where(((start, end)) => is_within(edge.x, start, end))
-    else return ("- - - the edge is outside the surveyed ground", none)
+    else return :missed("-", "the edge is outside the surveyed ground")
   cover = height(a, b, edge.x).compare(edge.y)
-  if cover == 0 { return ("none {edge.x.abs()} {edge.y}", outline) }
+  if cover == 0 { return :met("none", outline) }
 
   name = if cover > 0 { "cut" } else { "fill" }
   (run, climb) = if cover > 0 { side.cut } else { side.fill }
@@ -79,8 +135,8 @@ fn lay(side: Side, direction: Int, elevation: Int, ground: [Spot]) -> (Text, Lis
     nearest = Spot { x, y: height(start, end, x) }
   }
 
-  stake = nearest else return ("{name} - - the slope misses the surveyed ground", none)
-  ("{name} {stake.x.abs()} {stake.y}", outline + [stake])
+  stake = nearest else return :missed(name, "the slope misses the surveyed ground")
+  :met(name, outline + [stake])
 }
 
 fn enclosed(road: [Spot], ground: [Spot]) -> Amounts {
@@ -146,6 +202,12 @@ fn Ratio.times(self, by: Ratio) -> Ratio { ratio(@top.mul(by.top), @bottom.mul(b
 fn Ratio.over(self, by: Ratio) -> Ratio { ratio(@top.mul(by.bottom), @bottom.mul(by.top)) }
 fn Ratio.abs(self) -> Ratio { Ratio { top: @top.abs(), bottom: @bottom } }
 fn Ratio.compare(self, other: Ratio) -> Int { @minus(other).top.sign() }
+
+// Moves half a unit away from zero, and drops the fraction.
+fn Ratio.nearest(self) -> Integer {
+  moved = @plus(whole(@top.sign()).over(whole(2)))
+  moved.top.div_rounded(moved.bottom, :down) else panic("division by 0")
+}
 
 Ratio is Shown {
   fn text(self) -> Text { "{@top}/{@bottom}".trim_suffix("/1") }

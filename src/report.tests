@@ -1,80 +1,19 @@
-// Compares the whole report with the model's, on jobs that are drawn at random.
-import random
 import ./job
-import ./model { Side, Site }
+import ./model
+import ./random_jobs { Scale, draw_job, job_text }
 
-// With a `scale` of 1 the numbers are tiny, so that ties and touches are common.
-fn draw_site(edit rng: random.Rng, distance: Int, scale: Int) -> Site {
-  var ground = List<(Int, Int)>(), offset = -draw(edit rng, 4 * scale, 20 * scale)
-  for _ in 0..draw(edit rng, 2, 20) {
-    ground.push((offset, draw(edit rng, -3 * scale, 3 * scale)))
-    offset += draw(edit rng, 1, 8 * scale)
-  }
-
-  left = draw_side(edit rng, scale)
-  right = draw_side(edit rng, scale)
-  Site { distance, elevation: draw(edit rng, -scale, scale), left, right, ground }
-}
-
-fn draw_side(edit rng: random.Rng, scale: Int) -> Side {
-  var pieces = List<(Int, Int)>()
-  for _ in 0..draw(edit rng, 1, 3) {
-    pieces.push((draw(edit rng, 0, 3 * scale), draw(edit rng, -scale, scale)))
-  }
-
-  cut = (draw(edit rng, 1, 3), draw(edit rng, 1, 3))
-  fill = (draw(edit rng, 1, 3), draw(edit rng, 1, 3))
-  Side { pieces, cut, fill }
-}
-
-fn draw(edit rng: random.Rng, low: Int, high: Int) -> Int { low + rng.below(high - low + 1) }
-
-fn draw_job(seed: u32, scale: Int) -> List<Site> {
-  var rng = random.new(seed), sites = List<Site>(), distance = -5 * scale
-  for _ in 0..draw(edit rng, 1, 4) {
-    distance += draw(edit rng, 1, 9 * scale)
-    sites.push(draw_site(edit rng, distance, scale))
-  }
-
-  sites
-}
-
-fn template_text(name: Str, side: Side) -> Text {
-  var text = "template {name}\ncut {side.cut.0}:{side.cut.1}\nfill {side.fill.0}:{side.fill.1}\n"
-  for at, (width, rise) in side.pieces {
-    keyword = if at == 0 { "surface" } else { "ditch" }
-    text.add("{keyword} {width} {rise}\n")
-  }
-
-  text
-}
-
-fn job_text(sites: [Site]) -> Text {
-  var text = ""
-  for at, site in sites {
-    text.add(template_text("left{at}", site.left) + template_text("right{at}", site.right))
-    text.add("station {site.distance}\nroad {site.elevation} left{at} right{at}\n")
-    for (offset, elevation) in site.ground { text.add("ground {offset} {elevation}\n") }
-  }
-
-  text
-}
-
-table Scale | factor: Int {
-  tiny      | 1
-  real      | 1000
-  huge      | 10_000_000_000_000_000
-}
-
-test "the exact report matches the model" (seed: u32, scale: Scale) {
-  sites = draw_job(seed, scale.factor)
+test "the exact and the rounded tables match the model" (seed: u32, scale: Scale) {
+  sites = draw_job(seed, scale)
   road = job.parse(job_text(sites)).map(station => sections.measure(station))
-  printed = tables(road, :exact).lines().map(line => line.words().list().join(" "))
-  expect printed == model.report(sites)
+  expect tables(road, :exact) == model.run(sites, is_exact: true).stdout
+  expect tables(road, :rounded) == model.run(sites, is_exact: false).stdout
 }
 
 test "the drawn jobs have every outcome, and many have complete totals" {
-  reports = List.filled_by(100, seed => model.report(draw_job(u32(seed), 1)).join("\n"))
+  reports = List.filled_by(
+    100,
+    seed => model.run(draw_job(u32(seed), :tiny), is_exact: true).stdout.replace("\t", " "),
+  )
   for phrase in ["left cut", "right fill", "left none", "slope misses", "edge is outside"] {
     expect reports.count(text => text.contains(phrase)) >= 5
   }
