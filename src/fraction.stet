@@ -1,5 +1,6 @@
 // Exact fractions of any size.
 import big { Integer }
+import ./rational { Rational }
 
 // Arithmetic doesn't reduce its results, since that costs far more than the arithmetic itself. So
 // compare fractions with `equals`, and not with `==`.
@@ -8,6 +9,7 @@ pub type Fraction { pub readonly numerator: Integer, pub readonly denominator: I
 
 pub spec fn Fraction.top(self) -> Int { @numerator.value() }
 pub spec fn Fraction.bottom(self) -> Int { @denominator.value() }
+pub spec fn Fraction.value(self) -> Rational { rational.ratio(@top(), @bottom()) }
 
 pub fn Fraction.new(take numerator: Integer, take denominator: Integer) -> Fraction {
   require denominator.sign() > 0
@@ -57,7 +59,9 @@ pub fn Fraction.neg(self) -> Fraction {
 pub fn Fraction.add(self, other: Fraction) -> Fraction {
   claim result.top() == @top() * other.bottom() + other.top() * @bottom()
   claim result.bottom() == @bottom() * other.bottom()
+  claim result.value() == @value().plus(other.value())
 
+  proof rational.ratios_add(@top(), @bottom(), other.top(), other.bottom())
   Fraction {
     numerator: @numerator.mul(other.denominator).add(other.numerator.mul(@denominator)),
     denominator: @denominator.mul(other.denominator),
@@ -105,12 +109,21 @@ pub fn Fraction.rounded(self) -> Integer {
 
 // Returns the same number in lowest terms.
 pub fn Fraction.reduced(self) -> Fraction {
+  claim result.value() == @value()
+
   common = @numerator.magnitude.gcd(@denominator.magnitude).to_integer()
-  Fraction(without_factor(@numerator, common), without_factor(@denominator, common))
+  lowest = Fraction(without_factor(@numerator, common), without_factor(@denominator, common))
+  proof rational.equal_ratios(lowest.top(), lowest.bottom(), @top(), @bottom())
+  lowest
 }
 
 fn without_factor(number: Integer, factor: Integer) -> Integer {
+  claim result.value() * factor.value() == number.value()
+
   division = number.div_rem_truncated(factor) else panic("a denominator has no factor of 0")
+
+  // The library's gcd isn't proved, so its answer is checked.
+  if not division.remainder.is_zero() { panic("a common factor leaves no remainder") }
   division.quotient
 }
 
@@ -120,10 +133,22 @@ const max_bits_to_reduce = 4096
 // A running total's denominator would grow with each term and slow every later addition, so this
 // adds up each half separately.
 pub fn sum(terms: [Fraction]) -> Fraction {
+  spec values = terms.map(term => term.value())
+  claim result.value() == rational.sum(values)
+
+  middle = terms.size / 2
+  proof {
+    rational.sums_join(values[..middle], values[middle..])
+    prove values[..middle] + values[middle..] == values
+    prove values[..middle] == terms[..middle].map(term => term.value())
+    prove values[middle..] == terms[middle..].map(term => term.value())
+    if terms.size == 1 { rational.zero_adds_nothing(values[0]) }
+  }
+
   total = match terms {
     [] => Fraction.whole(0)
     [only] => only
-    else => sum(terms[..terms.size / 2]).add(sum(terms[terms.size / 2..]))
+    else => sum(terms[..middle]).add(sum(terms[middle..]))
   }
 
   if total.denominator.magnitude.bit_length() <= max_bits_to_reduce {

@@ -1,0 +1,61 @@
+// The laws of arithmetic that the other proofs use.
+part of rational
+
+proof fn lowest_terms_are_unique(a: Int, b: Int, c: Int, d: Int) {
+  require b > 0, d > 0, a * d == c * b
+  decreases b
+  claim lowest_terms(a, b) == lowest_terms(c, d)
+
+  prove a.floor_div(b) * d <= c
+  prove c.floor_div(d) * b <= a
+  prove a.floor_mod(b) * d == c.floor_mod(d) * b
+
+  if a.floor_mod(b) != 0 {
+    lowest_terms_are_unique(b, a.floor_mod(b), d, c.floor_mod(d))
+  }
+
+  unfold lowest_terms(a, b)
+  unfold lowest_terms(c, d)
+}
+
+pub proof fn equal_ratios(a: Int, b: Int, c: Int, d: Int) {
+  require b > 0, d > 0, a * d == c * b
+  claim ratio(a, b) == ratio(c, d)
+
+  lowest_terms_are_unique(a, b, c, d)
+}
+
+pub proof fn ratios_add(a: Int, b: Int, c: Int, d: Int) {
+  require b > 0, d > 0
+  claim ratio(a, b).plus(ratio(c, d)) == ratio(a * d + c * b, b * d)
+
+  (x, y) = (ratio(a, b), ratio(c, d))
+  equal_ratios(x.top * y.bottom + y.top * x.bottom, x.bottom * y.bottom, a * d + c * b, b * d)
+}
+
+pub proof fn zero_adds_nothing(x: Rational) {
+  claim x.plus(whole(0)) == x and whole(0).plus(x) == x
+
+  prove ratio(x.top, x.bottom) == x
+}
+
+proof fn plus_is_associative(x: Rational, y: Rational, z: Rational) {
+  claim x.plus(y).plus(z) == x.plus(y.plus(z))
+
+  prove ratio(x.top, x.bottom) == x and ratio(z.top, z.bottom) == z
+
+  ratios_add(x.top * y.bottom + y.top * x.bottom, x.bottom * y.bottom, z.top, z.bottom)
+  ratios_add(x.top, x.bottom, y.top * z.bottom + z.top * y.bottom, y.bottom * z.bottom)
+}
+
+pub proof fn sums_join(first: [Rational], second: [Rational]) {
+  claim sum(first + second) == sum(first).plus(sum(second))
+
+  if second.last() is some(last) {
+    rest = second[..second.size - 1]
+    sums_join(first, rest)
+    plus_is_associative(sum(first), sum(rest), last)
+  } else {
+    zero_adds_nothing(sum(first))
+  }
+}
