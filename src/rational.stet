@@ -11,6 +11,7 @@ pub spec fn ratio(top: Int, bottom: Int) -> Rational {
 
   require bottom > 0
   claim result.top * bottom == top * result.bottom
+  claim (result.top > 0) == (top > 0) and (result.top < 0) == (top < 0)
 
   (a, b) = lowest_terms(top, bottom)
   proof lowest_terms_are_unique(a, b, top, bottom)
@@ -26,6 +27,11 @@ pub spec fn whole(number: Int) -> Rational {
 pub spec fn Rational.plus(self, other: Rational) -> Rational {
   opaque
   ratio(@top * other.bottom + other.top * @bottom, @bottom * other.bottom)
+}
+
+pub spec fn Rational.is_at_most(self, other: Rational) -> Bool {
+  opaque
+  @top * other.bottom <= other.top * @bottom
 }
 
 pub spec fn sum(terms: [Rational]) -> Rational {

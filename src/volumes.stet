@@ -2,6 +2,7 @@
 import ./earthwork { Earthwork }
 import ./fraction { Fraction }
 import ./geometry { Millimeters }
+import ./rational
 import ./sections { Section }
 
 // The road between two neighboring stations.
@@ -35,6 +36,21 @@ fn between(start: Section, end: Section) -> Stretch {
 
 // Adds up the stretches that have volumes.
 pub fn total(road: [Stretch]) -> Earthwork {
+  spec measured = road.filter_map(stretch => stretch.volumes)
+  spec cuts = measured.map(volumes => volumes.cut.value())
+  spec fills = measured.map(volumes => volumes.fill.value())
+  claim result.cut.value() == rational.sum(cuts) and result.fill.value() == rational.sum(fills)
+
+  // Nothing elsewhere on the road can take away from what one stretch needs.
+  claim every stretch in road {
+    if stretch.volumes is some(volumes) {
+      volumes.cut.value().is_at_most(result.cut.value())
+        and volumes.fill.value().is_at_most(result.fill.value())
+    }
+  }
+
+  proof rational.sum_covers_terms(cuts)
+  proof rational.sum_covers_terms(fills)
   earthwork.total(road.filter_map(stretch => stretch.volumes))
 }
 

@@ -59,3 +59,25 @@ pub proof fn sums_join(first: [Rational], second: [Rational]) {
     zero_adds_nothing(sum(first))
   }
 }
+
+pub proof fn order_is_transitive(x: Rational, y: Rational, z: Rational) {
+  about x.is_at_most(y), y.is_at_most(z)
+  claim if x.is_at_most(y) and y.is_at_most(z) { x.is_at_most(z) }
+}
+
+pub proof fn plus_covers_both(x: Rational, y: Rational) {
+  require x.top >= 0, y.top >= 0
+  claim x.plus(y).top >= 0 and x.is_at_most(x.plus(y)) and y.is_at_most(x.plus(y))
+}
+
+pub proof fn sum_covers_terms(terms: [Rational]) {
+  require every term in terms { term.top >= 0 }
+  claim sum(terms).top >= 0
+  claim every term in terms { term.is_at_most(sum(terms)) }
+
+  if terms.last() is some(last) {
+    rest = terms[..terms.size - 1]
+    sum_covers_terms(rest)
+    plus_covers_both(sum(rest), last)
+  }
+}
