@@ -10,6 +10,13 @@ pub type Ground { pub readonly points: List<Point> }
 
 // Returns none unless there are two points or more, each to the right of the one before.
 pub fn Ground.of(take points: List<Point>) -> Ground? {
+  spec surveyed = old points
+  claim if result is some(ground) { ground.points == surveyed }
+  claim if result is none {
+    surveyed.size < 2
+      or any at in 1..surveyed.size { surveyed[at - 1].offset >= surveyed[at].offset }
+  }
+
   if points.size < 2 { return none }
   for next in 1..points.size {
     if points[next - 1].offset >= points[next].offset { return none }

@@ -9,6 +9,10 @@ pub data Mistake { line: Int?, message: Text }
 
 // Returns one station or more, in order along the road.
 pub fn parse(input: [u8]) -> List<Station> {
+  claim if succeeds {
+    result.size > 0 and every at in 1..result.size { result[at - 1].distance < result[at].distance }
+  }
+
   lines = read_lines(input)
   var known = Map<Text, Template>(), stations = List<Station>(), start = 0
   while start < lines.size {

@@ -8,7 +8,10 @@ pub data Template { pieces: List<Piece>, slopes: Slopes }
 
 // A template at a station's elevation. Its offsets are measured outward on either side.
 pub type HalfRoad { pub readonly corners: List<Point>, pub readonly slopes: Slopes }
-  claim @corners.size > 0
+  claim @corners.size > 0 and @corners[0].offset == 0
+  claim every outer in 0..@corners.size {
+    every inner in 0..outer { @corners[inner].offset <= @corners[outer].offset }
+  }
 
 pub fn HalfRoad.edge(self) -> Point { @corners[@corners.size - 1] }
 
@@ -16,15 +19,36 @@ pub fn HalfRoad.edge(self) -> Point { @corners[@corners.size - 1] }
 pub fn Template.lay(self, centerline_elevation: Millimeters) -> HalfRoad? {
   claim if result is some(half) {
     half.slopes == @slopes
-      and half.edge().offset == @pieces.sum(piece => piece.width)
-      and half.edge().elevation == centerline_elevation + @pieces.sum(piece => piece.rise)
+      and half.edge().offset == width_of(@pieces)
+      and half.edge().elevation == centerline_elevation + rise_of(@pieces)
+  }
+
+  // Each corner is where the pieces before it end.
+  claim if result is some(half) {
+    half.corners.size == @pieces.size + 1 and every at, laid in half.corners {
+      laid.offset == width_of(@pieces[..at])
+        and laid.elevation == centerline_elevation + rise_of(@pieces[..at])
+    }
+  }
+
+  claim if result is none {
+    any count in 0..=@pieces.size {
+      width_of(@pieces[..count]) > Int.max_value()
+        or (centerline_elevation + rise_of(@pieces[..count])).abs() > Int.max_value()
+    }
   }
 
   var corner = Point { offset: 0, elevation: centerline_elevation }
   var corners: List<Point> = [corner]
-  for piece in @pieces {
-    invariant corners.size > 0 and corners[corners.size - 1] == corner
+  for done, piece in @pieces {
+    invariant corners.size == done + 1 and corners[done] == corner
+    invariant every at, laid in corners {
+      laid.offset == width_of(@pieces[..at])
+        and laid.elevation == centerline_elevation + rise_of(@pieces[..at])
+    }
 
+    prove width_of(@pieces[..done + 1]) == corner.offset + piece.width
+    prove centerline_elevation + rise_of(@pieces[..done + 1]) == corner.elevation + piece.rise
     corner = Point {
       offset: try Millimeters.of(try corner.offset.checked_add(piece.width)),
       elevation: try Millimeters.of(try corner.elevation.checked_add(piece.rise)),
@@ -35,3 +59,6 @@ pub fn Template.lay(self, centerline_elevation: Millimeters) -> HalfRoad? {
 
   HalfRoad { corners, slopes: @slopes }
 }
+
+spec fn width_of(pieces: [Piece]) -> Int { pieces.sum(piece => piece.width) }
+spec fn rise_of(pieces: [Piece]) -> Int { pieces.sum(piece => piece.rise) }
