@@ -20,6 +20,7 @@ pub fn Fraction.new(take numerator: Integer, take denominator: Integer) -> Fract
 
 pub fn Fraction.whole(number: Int) -> Fraction {
   claim result.top() == number and result.bottom() == 1
+  claim result.value() == rational.whole(number)
 
   Fraction(Integer.from_int(number), Integer.from_int(1))
 }
@@ -38,21 +39,29 @@ pub fn Fraction.equals(self, other: Fraction) -> Bool {
 
 pub fn Fraction.is_less_than(self, other: Fraction) -> Bool {
   claim result == (@top() * other.bottom() < other.top() * @bottom())
+  claim result == @value().is_less_than(other.value())
 
+  proof rational.ratios_compare(@top(), @bottom(), other.top(), other.bottom())
   @sub(other).sign() < 0
 }
 
 pub fn Fraction.min(self, other: Fraction) -> Fraction {
+  claim result.value() == @value().min(other.value())
+
   if other.is_less_than(self) { other } else { self }
 }
 
 pub fn Fraction.max(self, other: Fraction) -> Fraction {
+  claim result.value() == @value().max(other.value())
+
   if @is_less_than(other) { other } else { self }
 }
 
 pub fn Fraction.neg(self) -> Fraction {
   claim result.top() == -@top() and result.bottom() == @bottom()
+  claim result.value() == @value().negated()
 
+  proof rational.ratio_negates(@top(), @bottom())
   Fraction { numerator: @numerator.neg(), denominator: @denominator }
 }
 
@@ -71,13 +80,17 @@ pub fn Fraction.add(self, other: Fraction) -> Fraction {
 pub fn Fraction.sub(self, other: Fraction) -> Fraction {
   claim result.top() == @top() * other.bottom() - other.top() * @bottom()
   claim result.bottom() == @bottom() * other.bottom()
+  claim result.value() == @value().minus(other.value())
 
+  proof rational.ratios_subtract(@top(), @bottom(), other.top(), other.bottom())
   @add(other.neg())
 }
 
 pub fn Fraction.mul(self, other: Fraction) -> Fraction {
   claim result.top() == @top() * other.top() and result.bottom() == @bottom() * other.bottom()
+  claim result.value() == @value().times(other.value())
 
+  proof rational.ratios_multiply(@top(), @bottom(), other.top(), other.bottom())
   Fraction {
     numerator: @numerator.mul(other.numerator),
     denominator: @denominator.mul(other.denominator),
@@ -87,7 +100,9 @@ pub fn Fraction.mul(self, other: Fraction) -> Fraction {
 pub fn Fraction.div(self, divisor: Fraction) -> Fraction {
   require divisor.sign() > 0
   claim result.top() == @top() * divisor.bottom() and result.bottom() == @bottom() * divisor.top()
+  claim result.value() == @value().over(divisor.value())
 
+  proof rational.ratios_divide(@top(), @bottom(), divisor.top(), divisor.bottom())
   Fraction {
     numerator: @numerator.mul(divisor.denominator),
     denominator: @denominator.mul(divisor.numerator),
@@ -96,7 +111,9 @@ pub fn Fraction.div(self, divisor: Fraction) -> Fraction {
 
 pub fn Fraction.half(self) -> Fraction {
   claim result.top() == @top() and result.bottom() == 2 * @bottom()
+  claim result.value() == @value().over(rational.whole(2))
 
+  proof rational.ratios_divide(@top(), @bottom(), 2, 1)
   Fraction { numerator: @numerator, denominator: @denominator.mul_int(2) }
 }
 

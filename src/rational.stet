@@ -29,9 +29,48 @@ pub spec fn Rational.plus(self, other: Rational) -> Rational {
   ratio(@top * other.bottom + other.top * @bottom, @bottom * other.bottom)
 }
 
+pub spec fn Rational.negated(self) -> Rational {
+  opaque
+
+  claim (result.top > 0) == (@top < 0)
+
+  ratio(-@top, @bottom)
+}
+
+pub spec fn Rational.minus(self, other: Rational) -> Rational {
+  opaque
+
+  claim (result.top <= 0) == @is_at_most(other) and (result.top >= 0) == other.is_at_most(self)
+
+  ratio(@top * other.bottom - other.top * @bottom, @bottom * other.bottom)
+}
+
+pub spec fn Rational.times(self, other: Rational) -> Rational {
+  opaque
+  ratio(@top * other.top, @bottom * other.bottom)
+}
+
+pub spec fn Rational.over(self, divisor: Rational) -> Rational {
+  opaque
+
+  require divisor.top > 0
+
+  ratio(@top * divisor.bottom, @bottom * divisor.top)
+}
+
 pub spec fn Rational.is_at_most(self, other: Rational) -> Bool {
   opaque
   @top * other.bottom <= other.top * @bottom
+}
+
+pub spec fn Rational.is_less_than(self, other: Rational) -> Bool { not other.is_at_most(self) }
+
+pub spec fn Rational.min(self, other: Rational) -> Rational {
+  if @is_at_most(other) { self } else { other }
+}
+
+pub spec fn Rational.max(self, other: Rational) -> Rational {
+  if other.is_at_most(self) { self } else { other }
 }
 
 pub spec fn sum(terms: [Rational]) -> Rational {

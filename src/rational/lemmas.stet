@@ -33,6 +33,44 @@ pub proof fn ratios_add(a: Int, b: Int, c: Int, d: Int) {
   equal_ratios(x.top * y.bottom + y.top * x.bottom, x.bottom * y.bottom, a * d + c * b, b * d)
 }
 
+pub proof fn ratio_negates(a: Int, b: Int) {
+  require b > 0
+  claim ratio(a, b).negated() == ratio(-a, b)
+
+  equal_ratios(-ratio(a, b).top, ratio(a, b).bottom, -a, b)
+}
+
+pub proof fn ratios_subtract(a: Int, b: Int, c: Int, d: Int) {
+  require b > 0, d > 0
+  claim ratio(a, b).minus(ratio(c, d)) == ratio(a * d - c * b, b * d)
+
+  (x, y) = (ratio(a, b), ratio(c, d))
+  equal_ratios(x.top * y.bottom - y.top * x.bottom, x.bottom * y.bottom, a * d - c * b, b * d)
+}
+
+pub proof fn ratios_multiply(a: Int, b: Int, c: Int, d: Int) {
+  require b > 0, d > 0
+  claim ratio(a, b).times(ratio(c, d)) == ratio(a * c, b * d)
+
+  (x, y) = (ratio(a, b), ratio(c, d))
+  equal_ratios(x.top * y.top, x.bottom * y.bottom, a * c, b * d)
+}
+
+pub proof fn ratios_divide(a: Int, b: Int, c: Int, d: Int) {
+  require b > 0, c > 0, d > 0
+  claim ratio(a, b).over(ratio(c, d)) == ratio(a * d, b * c)
+
+  (x, y) = (ratio(a, b), ratio(c, d))
+  equal_ratios(x.top * y.bottom, x.bottom * y.top, a * d, b * c)
+}
+
+pub proof fn ratios_compare(a: Int, b: Int, c: Int, d: Int) {
+  require b > 0, d > 0
+  claim ratio(a, b).is_less_than(ratio(c, d)) == (a * d < c * b)
+
+  ratios_subtract(a, b, c, d)
+}
+
 pub proof fn zero_adds_nothing(x: Rational) {
   claim x.plus(whole(0)) == x and whole(0).plus(x) == x
 
