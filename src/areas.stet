@@ -1,8 +1,12 @@
 // Measures the areas to dig and to fill between the ground and the finished road.
-import ./earthwork { Earthwork }
+part areas/rules
+
+import ./earthwork { Earthwork, Kind }
 import ./fraction { Fraction }
 import ./geometry { ExactPoint }
 import ./ground { Ground }
+import ./paths { Span }
+import ./rational { Rational, whole }
 
 // The road's outline has to run from left to right, within the surveyed ground. The space between
 // them is cut into upright strips at each corner of either, so that both are straight in a strip.
@@ -26,13 +30,27 @@ pub fn between(ground: Ground, outline: [ExactPoint]) -> Earthwork {
 
 type Segment { left: ExactPoint, right: ExactPoint }
 
+spec fn Segment.value(self) -> Span { Span { left: @left.value(), right: @right.value() } }
+
 fn Segment.elevation_at(self, offset: Fraction) -> Fraction {
+  // A segment is never extended past its ends.
+  proved require @left.offset.value().is_at_most(offset.value())
+  proved require offset.value().is_at_most(@right.offset.value())
+  proved require @value().width().top > 0
+  claim result.value() == @value().elevation_at(offset.value())
+
   share = offset.sub(@left.offset).div(@right.offset.sub(@left.offset))
   @left.elevation.add(@right.elevation.sub(@left.elevation).mul(share))
 }
 
 // Returns the strip that both segments span, or none if it has no width, as under a curb's face.
 fn overlap(earth: Segment, road: Segment) -> Earthwork? {
+  spec shared = Strip { earth: earth.value(), road: road.value() }
+  claim (result is not none) == shared.has_width()
+  claim if result is some(areas) {
+    areas.amount(:cut) == shared.area(:cut) and areas.amount(:fill) == shared.area(:fill)
+  }
+
   left = earth.left.offset.max(road.left.offset)
   right = earth.right.offset.min(road.right.offset)
   if not left.is_less_than(right) { return none }
@@ -64,6 +82,7 @@ fn area_above_zero(width: Fraction, left: Fraction, right: Fraction) -> Fraction
   require width.sign() > 0
   claim (result.top() > 0) == (left.top() > 0 or right.top() > 0)
   claim is_area_above_zero(result, width, left, right)
+  claim result.value() == positive_area(width.value(), left.value(), right.value())
 
   if left.sign() <= 0 and right.sign() <= 0 { return Fraction.whole(0) }
   if right.sign() < 0 { return triangle(width, left, right) }
@@ -74,6 +93,7 @@ fn area_above_zero(width: Fraction, left: Fraction, right: Fraction) -> Fraction
 fn triangle(width: Fraction, high: Fraction, low: Fraction) -> Fraction {
   require width.sign() > 0, high.sign() > 0, low.sign() < 0
   claim result.top() > 0 and is_triangle(result, width, high, low)
+  claim result.value() == triangle_area(width.value(), high.value(), low.value())
 
   base = width.mul(high).div(high.sub(low))
   base.mul(high).half()

@@ -1,6 +1,8 @@
 // Points and lines in a cross section. An offset is measured to the right of the centerline.
 import big { Integer }
 import ./fraction { Fraction }
+import ./paths { Position }
+import ./rational
 
 // The lowest Int is left out, since it has no mirror image.
 pub type Millimeters = Int where it > Int.min_value()
@@ -13,7 +15,17 @@ pub data ExactPoint { offset: Fraction, elevation: Fraction }
 // A line with no ends, which gains `rise` in elevation for each `run` to the right.
 pub data Line { through: Point, run: i128, rise: i128 } where run > 0
 
+pub spec fn Point.value(self) -> Position {
+  Position { offset: rational.whole(@offset), elevation: rational.whole(@elevation) }
+}
+
+pub spec fn ExactPoint.value(self) -> Position {
+  Position { offset: @offset.value(), elevation: @elevation.value() }
+}
+
 pub fn Point.exact(self) -> ExactPoint {
+  claim result.value() == @value()
+
   ExactPoint { offset: Fraction.whole(@offset), elevation: Fraction.whole(@elevation) }
 }
 

@@ -1,0 +1,43 @@
+// What the areas between the ground and the road are, which the code is proved to find.
+part of areas
+
+// The upright strip that a segment of the ground and a segment of the road both span. For most
+// pairs it's empty.
+pub spec data Strip { earth: Span, road: Span }
+
+spec fn Strip.left(self) -> Rational { @earth.left.offset.max(@road.left.offset) }
+spec fn Strip.right(self) -> Rational { @earth.right.offset.min(@road.right.offset) }
+
+spec fn Strip.has_width(self) -> Bool {
+  claim if result { @earth.width().top > 0 and @road.width().top > 0 }
+
+  @left().is_less_than(@right())
+}
+
+// How much has to be dug, or filled, at this offset. It's negative where the other one is needed.
+spec fn Strip.thickness(self, kind: Kind, offset: Rational) -> Rational {
+  require @has_width()
+
+  depth = @earth.elevation_at(offset).minus(@road.elevation_at(offset))
+  if kind is :cut { depth } else { depth.negated() }
+}
+
+spec fn Strip.area(self, kind: Kind) -> Rational {
+  opaque
+  if not @has_width() { return whole(0) }
+  positive_area(@right().minus(@left()), @thickness(kind, @left()), @thickness(kind, @right()))
+}
+
+// Of a thickness that changes steadily from `left` to `right`, only the part above zero counts.
+spec fn positive_area(width: Rational, left: Rational, right: Rational) -> Rational {
+  if left.top > 0 > right.top { return triangle_area(width, left, right) }
+  if right.top > 0 > left.top { return triangle_area(width, right, left) }
+  if left.top > 0 or right.top > 0 { return left.plus(right).over(whole(2)).times(width) }
+  whole(0)
+}
+
+spec fn triangle_area(width: Rational, high: Rational, low: Rational) -> Rational {
+  require high.top > 0 > low.top
+
+  width.times(high).over(high.minus(low)).times(high).over(whole(2))
+}
