@@ -1,29 +1,66 @@
 // Measures the areas to dig and to fill between the ground and the finished road.
-part areas/rules
+part areas/rules, areas/lemmas
 
-import ./earthwork { Earthwork, Kind }
+import ./earthwork { Earthwork, Kind, total_of }
 import ./fraction { Fraction }
 import ./geometry { ExactPoint }
 import ./ground { Ground }
-import ./paths { Span }
+import ./paths { Position, Span, spans }
 import ./rational { Rational, whole }
 
 // The road's outline has to run from left to right, within the surveyed ground. The space between
 // them is cut into upright strips at each corner of either, so that both are straight in a strip.
 pub fn between(ground: Ground, outline: [ExactPoint]) -> Earthwork {
+  spec road_path = outline.map(corner => corner.value())
+  proved require is_surveyed(ground.path(), road_path)
+  claim every kind: Kind {
+    result.amount(kind) == enclosed(kind, ground.path(), road_path)
+  }
+
+  spec earths = spans(ground.path())
+  spec roads = spans(road_path)
   var strips = List<Earthwork>(), ground_at = 1, road_at = 1
   while ground_at < ground.points.size and road_at < outline.size {
+    invariant 1 <= ground_at < ground.points.size and 1 <= road_at <= outline.size
+    invariant if road_at < outline.size {
+      are_behind(earths, ground_at - 1, roads[road_at - 1].right)
+    }
+
+    invariant every kind: Kind {
+      total_of(kind, strips) == area_before(kind, earths, roads, ground_at - 1, road_at - 1)
+    }
+
     earth = Segment {
       left: ground.points[ground_at - 1].exact(),
       right: ground.points[ground_at].exact(),
     }
 
     road = Segment { left: outline[road_at - 1], right: outline[road_at] }
+    prove earth.value() == earths[ground_at - 1] and road.value() == roads[road_at - 1]
+    spec before = strips
     if overlap(earth, road) is some(areas) { strips.push(areas) }
-    if earth.right.offset.is_less_than(road.right.offset) { ground_at += 1 } else { road_at += 1 }
+    prove every kind: Kind {
+      total_of(kind, strips) == area_before(kind, earths, roads, ground_at, road_at - 1)
+    } by {
+      next_on_ground(kind, earths, roads, ground_at - 1, road_at - 1)
+      rational.zero_adds_nothing(total_of(kind, before))
+      if strips.size > before.size { earthwork.total_grows(kind, before, strips[before.size]) }
+    }
+
+    if earth.right.offset.is_less_than(road.right.offset) {
+      ground_at += 1
+    } else {
+      proof next_on_road(:cut, earths, roads, ground_at - 1, road_at - 1)
+      proof next_on_road(:fill, earths, roads, ground_at - 1, road_at - 1)
+      road_at += 1
+    }
   }
 
   if road_at < outline.size { panic("the outline runs past the surveyed ground") }
+
+  prove every kind: Kind {
+    total_of(kind, strips) == enclosed(kind, ground.path(), road_path)
+  }
 
   earthwork.total(strips)
 }

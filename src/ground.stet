@@ -1,5 +1,6 @@
 // A surveyed ground profile. It's straight between its points, and unknown beyond its ends.
 import ./geometry { Line, Point }
+import ./paths { Position }
 
 // Segment n joins points n and n + 1.
 pub type Ground { pub readonly points: List<Point> }
@@ -23,6 +24,12 @@ pub fn Ground.of(take points: List<Point>) -> Ground? {
   }
 
   Ground { points }
+}
+
+pub spec fn Ground.path(self) -> [Position] {
+  claim paths.runs_rightward(result)
+
+  @points.map(point => point.value())
 }
 
 pub spec fn Ground.covers(self, offset: Int) -> Bool {

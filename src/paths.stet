@@ -12,3 +12,19 @@ pub spec fn Span.elevation_at(self, offset: Rational) -> Rational {
   rise = @right.elevation.minus(@left.elevation)
   @left.elevation.plus(rise.times(offset.minus(@left.offset).over(@width())))
 }
+
+pub spec fn spans(path: [Position]) -> [Span] {
+  opaque
+
+  claim result.size == max(path.size - 1, 0)
+  claim every at, span in result { span.left == path[at] and span.right == path[at + 1] }
+
+  range_list(0, max(path.size - 1, 0)).map(at => Span { left: path[at], right: path[at + 1] })
+}
+
+// Whether the path never turns back to the left. It may go straight up or down.
+pub spec fn runs_rightward(path: [Position]) -> Bool {
+  path.size >= 2 and every right in 0..path.size {
+    every left in 0..=right { path[left].offset.is_at_most(path[right].offset) }
+  }
+}

@@ -1,8 +1,10 @@
 // Lays the road over the ground at one station.
 import ./areas
-import ./earthwork { Earthwork }
+import ./earthwork { Earthwork, Kind }
 import ./geometry { Millimeters }
 import ./ground { Ground }
+import ./paths { Position }
+import ./rational
 import ./stakes { Outcome, Stake }
 import ./templates { HalfRoad }
 
@@ -20,6 +22,18 @@ pub fn measure(station: Station) -> Section {
   // A section that's open on either side is never given an area.
   claim (result.areas is not none) == (result.left is :staked(_) and result.right is :staked(_))
 
+  // Its cut and its fill are each those of both sides, from the centerline to the stake.
+  claim if result.left is :staked(left)
+      and result.right is :staked(right)
+      and result.areas is some(found) {
+    every kind: Kind {
+      on_left =
+        areas.enclosed(kind, station.ground.mirrored().path(), road_path(station.left, left))
+      on_right = areas.enclosed(kind, station.ground.path(), road_path(station.right, right))
+      found.amount(kind) == on_left.plus(on_right)
+    }
+  }
+
   // In a mirror, the left side is a right side.
   left_ground = station.ground.mirrored()
   left = stakes.find(left_ground, station.left.edge(), station.left.slopes)
@@ -27,6 +41,8 @@ pub fn measure(station: Station) -> Section {
 
   var section = Section { distance: station.distance, left, right, areas: none }
   if left is :staked(left_stake) and right is :staked(right_stake) {
+    proof staked_side_is_surveyed(left_ground, station.left, left_stake)
+    proof staked_side_is_surveyed(station.ground, station.right, right_stake)
     section.areas = earthwork.total([
       half_areas(left_ground, station.left, left_stake),
       half_areas(station.ground, station.right, right_stake),
@@ -37,11 +53,40 @@ pub fn measure(station: Station) -> Section {
 }
 
 fn half_areas(ground: Ground, half: HalfRoad, stake: Stake) -> Earthwork {
+  proved require areas.is_surveyed(ground.path(), road_path(half, stake))
+  claim every kind: Kind {
+    result.amount(kind) == areas.enclosed(kind, ground.path(), road_path(half, stake))
+  }
+
   var outline = half.corners.map(corner => corner.exact())
   outline.push(stake.position)
+  prove outline.map(corner => corner.value()) == road_path(half, stake)
   areas.between(ground, outline)
 }
 
 spec fn is_correct_for(half: HalfRoad, ground: Ground, outcome: Outcome) -> Bool {
   stakes.is_correct(outcome, ground, half.edge(), half.slopes)
+}
+
+// One side of the finished road, from the centerline out to its stake.
+spec fn road_path(half: HalfRoad, stake: Stake) -> [Position] {
+  half.corners.map(corner => corner.value()) + [stake.position.value()]
+}
+
+// The survey reaches back to the centerline whenever the other side is staked too.
+proof fn staked_side_is_surveyed(ground: Ground, half: HalfRoad, stake: Stake) {
+  require is_correct_for(half, ground, :staked(stake))
+  claim ground.points[ground.points.size - 1].offset >= 0
+  claim if ground.points[0].offset <= 0 { areas.is_surveyed(ground.path(), road_path(half, stake)) }
+
+  offset = stake.position.offset
+  last = ground.points[ground.points.size - 1]
+  prove half.edge().offset * offset.bottom() <= offset.top() <= last.offset * offset.bottom()
+  rational.ratios_compare(offset.top(), offset.bottom(), half.edge().offset, 1)
+  rational.ratios_compare(last.offset, 1, offset.top(), offset.bottom())
+  prove every corner in half.corners {
+    corner.value().offset.is_at_most(half.edge().value().offset)
+  }
+
+  prove paths.runs_rightward(road_path(half, stake))
 }

@@ -37,9 +37,8 @@ fn between(start: Section, end: Section) -> Stretch {
 // Adds up the stretches that have volumes.
 pub fn total(road: [Stretch]) -> Earthwork {
   spec measured = road.filter_map(stretch => stretch.volumes)
-  spec cuts = measured.map(volumes => volumes.cut.value())
-  spec fills = measured.map(volumes => volumes.fill.value())
-  claim result.cut.value() == rational.sum(cuts) and result.fill.value() == rational.sum(fills)
+  claim result.cut.value() == earthwork.total_of(:cut, measured)
+  claim result.fill.value() == earthwork.total_of(:fill, measured)
 
   // Nothing elsewhere on the road can take away from what one stretch needs.
   claim every stretch in road {
@@ -49,8 +48,8 @@ pub fn total(road: [Stretch]) -> Earthwork {
     }
   }
 
-  proof rational.sum_covers_terms(cuts)
-  proof rational.sum_covers_terms(fills)
+  proof rational.sum_covers_terms(measured.map(volumes => volumes.amount(:cut)))
+  proof rational.sum_covers_terms(measured.map(volumes => volumes.amount(:fill)))
   earthwork.total(road.filter_map(stretch => stretch.volumes))
 }
 

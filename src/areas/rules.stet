@@ -1,6 +1,29 @@
 // What the areas between the ground and the road are, which the code is proved to find.
 part of areas
 
+// The cut or the fill between two paths: that of every strip, counted once.
+pub spec fn enclosed(kind: Kind, earth: [Position], road: [Position]) -> Rational {
+  area_of_all(kind, spans(earth), spans(road))
+}
+
+spec fn area_of_all(kind: Kind, earth: [Span], road: [Span]) -> Rational {
+  opaque
+  rational.sum(road.map(span => area_along(kind, earth, span)))
+}
+
+spec fn area_along(kind: Kind, earth: [Span], road: Span) -> Rational {
+  opaque
+  rational.sum(earth.map(span => Strip { earth: span, road }.area(kind)))
+}
+
+// Whether both paths run from left to right, and the ground reaches both ends of the road.
+pub spec fn is_surveyed(earth: [Position], road: [Position]) -> Bool {
+  paths.runs_rightward(earth)
+    and paths.runs_rightward(road)
+    and earth[0].offset.is_at_most(road[0].offset)
+    and road[road.size - 1].offset.is_at_most(earth[earth.size - 1].offset)
+}
+
 // The upright strip that a segment of the ground and a segment of the road both span. For most
 // pairs it's empty.
 pub spec data Strip { earth: Span, road: Span }

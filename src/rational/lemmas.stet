@@ -77,7 +77,7 @@ pub proof fn zero_adds_nothing(x: Rational) {
   prove ratio(x.top, x.bottom) == x
 }
 
-proof fn plus_is_associative(x: Rational, y: Rational, z: Rational) {
+pub proof fn plus_is_associative(x: Rational, y: Rational, z: Rational) {
   claim x.plus(y).plus(z) == x.plus(y.plus(z))
 
   prove ratio(x.top, x.bottom) == x and ratio(z.top, z.bottom) == z
@@ -118,4 +118,9 @@ pub proof fn sum_covers_terms(terms: [Rational]) {
     sum_covers_terms(rest)
     plus_covers_both(sum(rest), last)
   }
+}
+
+pub proof fn wholes_compare(a: Int, b: Int) {
+  about whole(a).is_at_most(whole(b))
+  claim whole(a).is_at_most(whole(b)) == (a <= b)
 }
