@@ -28,3 +28,21 @@ pub spec fn runs_rightward(path: [Position]) -> Bool {
     every left in 0..=right { path[left].offset.is_at_most(path[right].offset) }
   }
 }
+
+// The right end is left out, so that neighboring segments share no offset.
+pub spec fn Span.covers(self, offset: Rational) -> Bool {
+  @left.offset.is_at_most(offset) and offset.is_less_than(@right.offset)
+}
+
+pub spec fn covers(path: [Position], offset: Rational) -> Bool {
+  path.size > 0 and Span { left: path[0], right: path[path.size - 1] }.covers(offset)
+}
+
+pub proof fn one_span_covers(path: [Position], offset: Rational, count: Int) {
+  require runs_rightward(path), 0 <= count < path.size
+  decreases count
+  claim spans(path)[..count].count(span => span.covers(offset))
+    == if covers(path[..count + 1], offset) { 1 } else { 0 }
+
+  if count > 0 { one_span_covers(path, offset, count - 1) }
+}

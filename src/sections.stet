@@ -34,6 +34,12 @@ pub fn measure(station: Station) -> Section {
     }
   }
 
+  // The strips that are added up run exactly from stake to stake, over surveyed ground alone.
+  claim if result.left is :staked(left) and result.right is :staked(right) {
+    is_measured_to_stake(station.ground.mirrored(), station.left, left)
+      and is_measured_to_stake(station.ground, station.right, right)
+  }
+
   // In a mirror, the left side is a right side.
   left_ground = station.ground.mirrored()
   left = stakes.find(left_ground, station.left.edge(), station.left.slopes)
@@ -73,11 +79,19 @@ spec fn road_path(half: HalfRoad, stake: Stake) -> [Position] {
   half.corners.map(corner => corner.value()) + [stake.position.value()]
 }
 
+spec fn is_measured_to_stake(ground: Ground, half: HalfRoad, stake: Stake) -> Bool {
+  road = road_path(half, stake)
+  road[0].offset == rational.whole(0)
+    and road[road.size - 1] == stake.position.value()
+    and areas.is_surveyed(ground.path(), road)
+    and areas.is_tiled(ground.path(), road)
+}
+
 // The survey reaches back to the centerline whenever the other side is staked too.
 proof fn staked_side_is_surveyed(ground: Ground, half: HalfRoad, stake: Stake) {
   require is_correct_for(half, ground, :staked(stake))
   claim ground.points[ground.points.size - 1].offset >= 0
-  claim if ground.points[0].offset <= 0 { areas.is_surveyed(ground.path(), road_path(half, stake)) }
+  claim if ground.points[0].offset <= 0 { is_measured_to_stake(ground, half, stake) }
 
   offset = stake.position.offset
   last = ground.points[ground.points.size - 1]
@@ -89,4 +103,7 @@ proof fn staked_side_is_surveyed(ground: Ground, half: HalfRoad, stake: Stake) {
   }
 
   prove paths.runs_rightward(road_path(half, stake))
+  if ground.points[0].offset <= 0 {
+    areas.strips_tile_the_road(ground.path(), road_path(half, stake))
+  }
 }

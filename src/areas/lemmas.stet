@@ -1,4 +1,5 @@
-// Why one pass along the ground and the road finds every strip that has a width.
+// Why one pass along the ground and the road finds every strip that has a width, and why those
+// leave no gap and never overlap.
 part of areas
 
 // The area of the strips that come before the one of segments `earth_at` and `road_at`.
@@ -80,5 +81,34 @@ proof fn next_on_road(kind: Kind, earth: [Span], road: [Span], earth_at: Int, ro
   if road_at + 1 < road.size {
     empty_strips_add_nothing(kind, earth, road[road_at + 1], 0, earth_at)
     rational.zero_adds_nothing(area_of_all(kind, earth, road[..road_at + 1]))
+  }
+}
+
+pub proof fn strips_tile_the_road(earth: [Position], road: [Position]) {
+  require is_surveyed(earth, road)
+  claim is_tiled(earth, road)
+
+  prove every offset: Rational {
+    count_strips_at(earth, road, offset) == if paths.covers(road, offset) { 1 } else { 0 }
+  } by {
+    paths.one_span_covers(earth, offset, earth.size - 1)
+    paths.one_span_covers(road, offset, road.size - 1)
+    strips_are_pairs(spans(earth), spans(road), offset)
+  }
+}
+
+proof fn strips_are_pairs(earth: [Span], road: [Span], offset: Rational) {
+  claim road.sum(over => earth.count(under => Strip { earth: under, road: over }.covers(offset)))
+    == road.count(span => span.covers(offset)) * earth.count(span => span.covers(offset))
+
+  if road.last() is some(last) {
+    strips_are_pairs(earth, road[..road.size - 1], offset)
+    prove every span in earth {
+      Strip { earth: span, road: last }.covers(offset)
+        == (span.covers(offset) and last.covers(offset))
+    }
+
+    prove earth.count(span => Strip { earth: span, road: last }.covers(offset))
+      == if last.covers(offset) { earth.count(span => span.covers(offset)) } else { 0 }
   }
 }

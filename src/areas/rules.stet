@@ -24,6 +24,19 @@ pub spec fn is_surveyed(earth: [Position], road: [Position]) -> Bool {
     and road[road.size - 1].offset.is_at_most(earth[earth.size - 1].offset)
 }
 
+// Whether each offset between the road's ends is in exactly one strip, and no other is in any.
+pub spec fn is_tiled(earth: [Position], road: [Position]) -> Bool {
+  opaque
+  every offset: Rational {
+    count_strips_at(earth, road, offset) == if paths.covers(road, offset) { 1 } else { 0 }
+  }
+}
+
+spec fn count_strips_at(earth: [Position], road: [Position], offset: Rational) -> Int {
+  spans(road)
+    .sum(over => spans(earth).count(under => Strip { earth: under, road: over }.covers(offset)))
+}
+
 // The upright strip that a segment of the ground and a segment of the road both span. For most
 // pairs it's empty.
 pub spec data Strip { earth: Span, road: Span }
@@ -35,6 +48,12 @@ spec fn Strip.has_width(self) -> Bool {
   claim if result { @earth.width().top > 0 and @road.width().top > 0 }
 
   @left().is_less_than(@right())
+}
+
+spec fn Strip.covers(self, offset: Rational) -> Bool {
+  claim if result { @has_width() }
+
+  @left().is_at_most(offset) and offset.is_less_than(@right())
 }
 
 // How much has to be dug, or filled, at this offset. It's negative where the other one is needed.
