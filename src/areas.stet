@@ -1,5 +1,5 @@
 // Measures the areas to dig and to fill between the ground and the finished road.
-part areas/rules, areas/lemmas
+part areas/rules, areas/lemmas, areas/canceling
 
 import ./earthwork { Earthwork, Kind, total_of }
 import ./fraction { Fraction }
@@ -19,6 +19,7 @@ pub fn between(ground: Ground, outline: [ExactPoint]) -> Earthwork {
 
   spec earths = spans(ground.path())
   spec roads = spans(road_path)
+  proof starts_at_zero(earths, roads)
   var strips = List<Earthwork>(), ground_at = 1, road_at = 1
   while ground_at < ground.points.size and road_at < outline.size {
     invariant 1 <= ground_at < ground.points.size and 1 <= road_at <= outline.size

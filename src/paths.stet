@@ -46,3 +46,42 @@ pub proof fn one_span_covers(path: [Position], offset: Rational, count: Int) {
 
   if count > 0 { one_span_covers(path, offset, count - 1) }
 }
+
+// Returns whole numbers a, b and c for which the elevation at any offset x is (a * x + b) / c.
+pub spec fn Span.coefficients(self) -> (Int, Int, Int) {
+  opaque
+
+  require @width().top > 0
+  claim result.2 > 0
+
+  Position { offset, elevation } = @left
+  rise = @right.elevation.minus(elevation)
+  (up, across) = (rise.top * @width().bottom, rise.bottom * @width().top)
+  (
+    up * offset.bottom * elevation.bottom,
+    elevation.top * across * offset.bottom - up * offset.top * elevation.bottom,
+    elevation.bottom * across * offset.bottom,
+  )
+}
+
+pub proof fn elevation_is_linear(span: Span, x: Rational) {
+  require span.width().top > 0
+
+  spec line = span.coefficients()
+  claim span.elevation_at(x)
+    == rational.ratio(line.0 * x.top + line.1 * x.bottom, line.2 * x.bottom)
+
+  (start, base, width) = (span.left.offset, span.left.elevation, span.width())
+  rise = span.right.elevation.minus(base)
+  (top, bottom) = (x.top * start.bottom - start.top * x.bottom, x.bottom * start.bottom)
+  prove rational.ratio(rise.top, rise.bottom) == rise
+    and rational.ratio(base.top, base.bottom) == base
+  rational.ratios_divide(top, bottom, width.top, width.bottom)
+  rational.ratios_multiply(rise.top, rise.bottom, top * width.bottom, bottom * width.top)
+  rational.ratios_add(
+    base.top,
+    base.bottom,
+    rise.top * (top * width.bottom),
+    rise.bottom * (bottom * width.top),
+  )
+}

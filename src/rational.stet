@@ -26,6 +26,9 @@ pub spec fn whole(number: Int) -> Rational {
 
 pub spec fn Rational.plus(self, other: Rational) -> Rational {
   opaque
+
+  claim if @top >= 0 and other.top >= 0 { (result.top > 0) == (@top > 0 or other.top > 0) }
+
   ratio(@top * other.bottom + other.top * @bottom, @bottom * other.bottom)
 }
 
@@ -47,6 +50,9 @@ pub spec fn Rational.minus(self, other: Rational) -> Rational {
 
 pub spec fn Rational.times(self, other: Rational) -> Rational {
   opaque
+
+  claim if @top > 0 and other.top > 0 { result.top > 0 }
+
   ratio(@top * other.top, @bottom * other.bottom)
 }
 
@@ -54,6 +60,7 @@ pub spec fn Rational.over(self, divisor: Rational) -> Rational {
   opaque
 
   require divisor.top > 0
+  claim (result.top > 0) == (@top > 0)
 
   ratio(@top * divisor.bottom, @bottom * divisor.top)
 }

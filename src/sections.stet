@@ -107,3 +107,30 @@ proof fn staked_side_is_surveyed(ground: Ground, half: HalfRoad, stake: Stake) {
     areas.strips_tile_the_road(ground.path(), road_path(half, stake))
   }
 }
+
+// Whatever else a section holds, no digging or filling on either side is canceled.
+pub proof fn nothing_cancels(station: Station, kind: Kind) {
+  require measure(station) returns _
+
+  spec left_earth = station.ground.mirrored().path()
+  spec right_earth = station.ground.path()
+  claim if measure(station) returns section
+      and section.left is :staked(left)
+      and section.right is :staked(right)
+      and section.areas is some(found) {
+    areas.accounts_for(found.amount(kind), kind, left_earth, road_path(station.left, left))
+      and areas.accounts_for(found.amount(kind), kind, right_earth, road_path(station.right, right))
+  }
+
+  section = measure(station)
+  if section.left is :staked(left) and section.right is :staked(right) {
+    (left_road, right_road) = (road_path(station.left, left), road_path(station.right, right))
+    on_left = areas.enclosed(kind, left_earth, left_road)
+    on_right = areas.enclosed(kind, right_earth, right_road)
+    areas.enclosed_is_never_negative(kind, left_earth, left_road)
+    areas.enclosed_is_never_negative(kind, right_earth, right_road)
+    rational.plus_covers_both(on_left, on_right)
+    areas.no_work_is_lost(on_left.plus(on_right), kind, left_earth, left_road)
+    areas.no_work_is_lost(on_left.plus(on_right), kind, right_earth, right_road)
+  }
+}

@@ -25,6 +25,12 @@ spec fn are_behind(earth: [Span], count: Int, corner: Position) -> Bool {
     and every at in 0..count { earth[at].right.offset.is_at_most(corner.offset) }
 }
 
+proof fn starts_at_zero(earth: [Span], road: [Span]) {
+  claim every kind: Kind { total_of(kind, []) == area_before(kind, earth, road, 0, 0) }
+
+  rational.zero_adds_nothing(whole(0))
+}
+
 proof fn one_more_strip(kind: Kind, earth: [Span], road: Span, at: Int) {
   require 0 <= at < earth.size
   claim area_along(kind, earth[..at + 1], road)

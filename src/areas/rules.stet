@@ -37,6 +37,28 @@ spec fn count_strips_at(earth: [Position], road: [Position], offset: Rational) -
     .sum(over => spans(earth).count(under => Strip { earth: under, road: over }.covers(offset)))
 }
 
+// Whether `amount` is at least each strip's own, and is above zero if any offset needs such work.
+pub spec fn accounts_for(
+  amount: Rational,
+  kind: Kind,
+  earth: [Position],
+  road: [Position],
+) -> Bool {
+  opaque
+  every over in spans(road) {
+    every under in spans(earth) {
+      Strip { earth: under, road: over }.is_counted_in(amount, kind)
+    }
+  }
+}
+
+spec fn Strip.is_counted_in(self, amount: Rational, kind: Kind) -> Bool {
+  opaque
+  @area(kind).is_at_most(amount) and every offset: Rational {
+    if @covers(offset) and @thickness(kind, offset).top > 0 { amount.top > 0 }
+  }
+}
+
 // The upright strip that a segment of the ground and a segment of the road both span. For most
 // pairs it's empty.
 pub spec data Strip { earth: Span, road: Span }
@@ -66,12 +88,18 @@ spec fn Strip.thickness(self, kind: Kind, offset: Rational) -> Rational {
 
 spec fn Strip.area(self, kind: Kind) -> Rational {
   opaque
+
+  claim result.top >= 0
+
   if not @has_width() { return whole(0) }
   positive_area(@right().minus(@left()), @thickness(kind, @left()), @thickness(kind, @right()))
 }
 
 // Of a thickness that changes steadily from `left` to `right`, only the part above zero counts.
 spec fn positive_area(width: Rational, left: Rational, right: Rational) -> Rational {
+  require width.top > 0
+  claim result.top >= 0 and (result.top > 0) == (left.top > 0 or right.top > 0)
+
   if left.top > 0 > right.top { return triangle_area(width, left, right) }
   if right.top > 0 > left.top { return triangle_area(width, right, left) }
   if left.top > 0 or right.top > 0 { return left.plus(right).over(whole(2)).times(width) }
@@ -79,7 +107,8 @@ spec fn positive_area(width: Rational, left: Rational, right: Rational) -> Ratio
 }
 
 spec fn triangle_area(width: Rational, high: Rational, low: Rational) -> Rational {
-  require high.top > 0 > low.top
+  require width.top > 0, high.top > 0 > low.top
+  claim result.top > 0
 
   width.times(high).over(high.minus(low)).times(high).over(whole(2))
 }

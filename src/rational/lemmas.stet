@@ -124,3 +124,17 @@ pub proof fn wholes_compare(a: Int, b: Int) {
   about whole(a).is_at_most(whole(b))
   claim whole(a).is_at_most(whole(b)) == (a <= b)
 }
+
+// If a * x + b is above zero somewhere between two numbers, it's above zero at one of them.
+pub proof fn line_is_positive_at_an_end(
+  a: Int,
+  b: Int,
+  low: Rational,
+  x: Rational,
+  high: Rational,
+) {
+  require low.is_at_most(x), x.is_less_than(high)
+  claim if a * x.top + b * x.bottom > 0 {
+    a * low.top + b * low.bottom > 0 or a * high.top + b * high.bottom > 0
+  }
+}
