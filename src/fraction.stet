@@ -120,6 +120,9 @@ pub fn Fraction.half(self) -> Fraction {
 // Returns the nearest whole number. A tie goes away from zero.
 pub fn Fraction.rounded(self) -> Integer {
   claim -@bottom() <= 2 * (result.value() * @bottom() - @top()) <= @bottom()
+  claim if 2 * (result.value() * @bottom() - @top()).abs() == @bottom() {
+    (result.value() * @bottom()).abs() > @top().abs()
+  }
 
   @numerator.div_rounded(@denominator, :half_up) else panic("a denominator is never 0")
 }

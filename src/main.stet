@@ -6,7 +6,7 @@ import io
 import system
 import ./job
 import ./report
-import ./sections
+import ./sections { Section }
 
 // Finds where a road's side slopes meet the ground, and totals the digging and filling.
 data Options {
@@ -30,6 +30,15 @@ fn main() -> u8 {
 
   road = stations.map(station => sections.measure(station))
   notation: report.Notation = if options.exact { :exact } else { :rounded }
+  print_report(road, notation)
+}
+
+// Returns the exit code.
+fn print_report(road: [Section], notation: report.Notation) -> u8 {
+  spec is_staked = road.all(section => section.left is :staked(_) and section.right is :staked(_))
+  claim result == 3 or result == if is_staked { 0 } else { 1 }
+  claim (result != 3) == (io.with_stdout returned _)
+
   io.with_stdout(add => add(report.tables(road, notation))) catch e {
     return complain(exit_output_lost, "the output is incomplete: {e}")
   }

@@ -20,6 +20,9 @@ pub fn tables(road: [Section], notation: Notation) -> Text {
 pub fn misses(road: [Section]) -> List<Text> {
   claim result.is_empty()
     == road.all(section => section.left is :staked(_) and section.right is :staked(_))
+  claim result.size
+    == road.count(section => section.left is not :staked(_))
+      + road.count(section => section.right is not :staked(_))
 
   var lines = List<Text>()
   for section in road {
