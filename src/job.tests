@@ -36,6 +36,24 @@ test "each side may have its own template" {
   expect (station.left.edge(), station.right.edge()) == (point(3900, 640), point(5000, 1000))
 }
 
+test "pieces are laid in the order written, whatever their kind" {
+  station = parse(sample.replace("fill 3:1", "fill 3:1\nsurface 100 7"))[0]
+  expect station.left.corners[2..] == [point(3900, 640), point(4000, 647)]
+}
+
+test "a slope keeps all nine decimal places" {
+  slope = parse(sample.replace("1.5:1", "999999999.999999999:0.000000001"))[0].left.slopes.cut
+  expect slope.run == 999_999_999_999_999_999 * slope.height
+}
+
+test "a template has to come before the station that uses it" {
+  late = "\ntemplate late\nsurface 5000 0\ncut 1:1\nfill 1:1"
+  expect parse(sample.replace("1000 lane", "1000 late") + late) fails Mistake {
+    line: 8,
+    message: "no template named 'late' comes before this line",
+  }
+}
+
 test "a file from Windows reads the same" {
   expect parse("\u{feff}{sample.replace("\n", "\r\n").replace(" ", "\t")}") == parse(sample)
 }

@@ -148,6 +148,15 @@ test "bad input prints no tables" with scenarios {
   })
 }
 
+test "a mistake in the command line prints no tables" with scenarios {
+  arguments = each("--round level", "level level")
+  with_tool(() => {
+    refusal = run_command(arguments)
+    expect refusal.exit_code == 2 and refusal.stdout == ""
+    expect refusal.stderr.starts_with("cutfill: ")
+  })
+}
+
 test "a damaged job is refused or measured, and never panics" (position: u16, new_byte: u8?) {
   var input = copy example
   index = Int(position) % input.size

@@ -73,7 +73,7 @@ fn volume_rows(sites: [Site], areas: [Amounts?], is_exact: Bool) -> List<Row> {
     (from, to) = (sites[at - 1].distance, sites[at].distance)
     var volumes: Amounts? = none
     if areas[at - 1] is some(a) and areas[at] is some(b) {
-      half = whole(to - from).over(whole(2))
+      half = whole(to).minus(whole(from)).over(whole(2))
       (cut, fill) = (a.cut.plus(b.cut).times(half), a.fill.plus(b.fill).times(half))
       volumes = Amounts { cut, fill }
       so_far = total else Amounts { cut: whole(0), fill: whole(0) }

@@ -1,5 +1,5 @@
 import ./job
-import ./model
+import ./model { Side, Site }
 import ./random_jobs { Scale, draw_job, job_text }
 
 test "the exact and the rounded tables match the model" (seed: u32, scale: Scale) {
@@ -7,6 +7,23 @@ test "the exact and the rounded tables match the model" (seed: u32, scale: Scale
   road = job.parse(job_text(sites)).map(station => sections.measure(station))
   expect tables(road, :exact) == model.run(sites, is_exact: true).stdout
   expect tables(road, :rounded) == model.run(sites, is_exact: false).stdout
+}
+
+test "the tables match the model at the limits of every length" {
+  far = Int.max_value()
+  side = Side { pieces: [(far / 2, far), (0, -far)], cut: (1, 9), fill: (1, 9) }
+  sites = [-far, far].map(end => Site {
+    distance: end,
+    elevation: 0,
+    left: side,
+    right: side,
+    ground: [(-far, end), (far, -end)],
+  })
+
+  road = job.parse(job_text(sites)).map(station => sections.measure(station))
+  expect misses(road).is_empty()
+  notation = each(Notation.all)
+  expect tables(road, notation) == model.run(sites, is_exact: notation is :exact).stdout
 }
 
 test "the drawn jobs have every outcome, and many have complete totals" {
@@ -26,4 +43,11 @@ test "areas and volumes are rounded to the nearest thousandth" {
     area => figure(Fraction.whole(area), :area, :rounded)
   ) == ["0.000", "0.000", "0.001", "1.000", "12.346"]
   expect figure(Fraction.whole(1_234_500_000), :volume, :rounded) == "1.235"
+}
+
+test "a figure just short of a tie isn't rounded twice" {
+  short = Fraction.whole(-1).div(Fraction.whole(1_000_000))
+  expect figure(Fraction.whole(1).half().add(short), :length, :rounded) == "0"
+  expect figure(Fraction.whole(500).add(short), :area, :rounded) == "0.000"
+  expect figure(Fraction.whole(500_000).add(short), :volume, :rounded) == "0.000"
 }
