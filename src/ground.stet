@@ -1,5 +1,5 @@
 // A surveyed ground profile. It's straight between its points, and unknown beyond its ends.
-import ./geometry { Line, Point }
+import ./geometry { Point }
 import ./paths { Position }
 
 // Segment n joins points n and n + 1.
@@ -50,10 +50,6 @@ pub fn Ground.segment_at(self, offset: Int) -> Int? {
   }
 
   none
-}
-
-pub fn Ground.line(self, segment: Int) -> Line {
-  Line.between(@points[segment], @points[segment + 1])
 }
 
 // Returns the ground as it's seen from the other direction, with left and right swapped.
