@@ -127,6 +127,8 @@ pub proof fn nothing_cancels(station: Station, kind: Kind) {
     (left_road, right_road) = (road_path(station.left, left), road_path(station.right, right))
     on_left = areas.enclosed(kind, left_earth, left_road)
     on_right = areas.enclosed(kind, right_earth, right_road)
+
+    // Neither side's area is negative, so their sum is at least each of them.
     areas.enclosed_is_never_negative(kind, left_earth, left_road)
     areas.enclosed_is_never_negative(kind, right_earth, right_road)
     rational.plus_covers_both(on_left, on_right)

@@ -47,8 +47,6 @@ pub fn Template.lay(self, centerline_elevation: Millimeters) -> HalfRoad? {
         and laid.elevation == centerline_elevation + rise_of(@pieces[..at])
     }
 
-    prove width_of(@pieces[..done + 1]) == corner.offset + piece.width
-    prove centerline_elevation + rise_of(@pieces[..done + 1]) == corner.elevation + piece.rise
     corner = Point {
       offset: try Millimeters.of(try corner.offset.checked_add(piece.width)),
       elevation: try Millimeters.of(try corner.elevation.checked_add(piece.rise)),

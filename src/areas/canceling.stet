@@ -13,7 +13,6 @@ pub proof fn no_work_is_lost(amount: Rational, kind: Kind, earth: [Position], ro
   } by {
     all_covers_each_segment(kind, spans(earth), spans(road))
     segment_covers_each_strip(kind, spans(earth), over)
-    prove area_along(kind, spans(earth), over).is_at_most(amount)
     strip_is_counted(Strip { earth: under, road: over }, amount, kind)
   }
 }
@@ -67,6 +66,7 @@ proof fn work_reaches_an_end(shared: Strip, kind: Kind, offset: Rational) {
     shared.thickness(kind, shared.left()).top > 0 or shared.thickness(kind, shared.right()).top > 0
   }
 
+  // One line gives the thickness's sign at all three offsets.
   thickness_is_linear(shared, kind, shared.left())
   thickness_is_linear(shared, kind, offset)
   thickness_is_linear(shared, kind, shared.right())
@@ -98,5 +98,4 @@ proof fn thickness_is_linear(shared: Strip, kind: Kind, x: Rational) {
   rational.ratios_subtract(earth_top, earth.2 * x.bottom, road_top, road.2 * x.bottom)
   depth = earth_top * road.2 - road_top * earth.2
   prove line.0 * x.top + line.1 * x.bottom == if kind is :cut { depth } else { -depth }
-  prove earth_top * (road.2 * x.bottom) - road_top * (earth.2 * x.bottom) == depth * x.bottom
 }

@@ -27,17 +27,12 @@ spec fn are_behind(earth: [Span], count: Int, corner: Position) -> Bool {
 
 proof fn starts_at_zero(earth: [Span], road: [Span]) {
   claim every kind: Kind { total_of(kind, []) == area_before(kind, earth, road, 0, 0) }
-
-  rational.zero_adds_nothing(whole(0))
 }
 
 proof fn one_more_strip(kind: Kind, earth: [Span], road: Span, at: Int) {
   require 0 <= at < earth.size
   claim area_along(kind, earth[..at + 1], road)
     == area_along(kind, earth[..at], road).plus(Strip { earth: earth[at], road }.area(kind))
-
-  terms = earth[..at + 1].map(span => Strip { earth: span, road }.area(kind))
-  prove terms[..at] == earth[..at].map(span => Strip { earth: span, road }.area(kind))
 }
 
 proof fn empty_strips_add_nothing(kind: Kind, earth: [Span], road: Span, from: Int, to: Int) {
@@ -49,7 +44,6 @@ proof fn empty_strips_add_nothing(kind: Kind, earth: [Span], road: Span, from: I
   if from < to {
     empty_strips_add_nothing(kind, earth, road, from, to - 1)
     one_more_strip(kind, earth, road, to - 1)
-    rational.zero_adds_nothing(area_along(kind, earth[..from], road))
   }
 }
 
@@ -80,8 +74,6 @@ proof fn next_on_road(kind: Kind, earth: [Span], road: [Span], earth_at: Int, ro
     == area_before(kind, earth, road, earth_at + 1, road_at)
 
   empty_strips_add_nothing(kind, earth, road[road_at], earth_at + 1, earth.size)
-  terms = road[..road_at + 1].map(span => area_along(kind, earth, span))
-  prove terms[..road_at] == road[..road_at].map(span => area_along(kind, earth, span))
   prove area_of_all(kind, earth, road[..road_at + 1])
     == area_before(kind, earth, road, earth_at + 1, road_at)
   if road_at + 1 < road.size {

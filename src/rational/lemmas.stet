@@ -6,16 +6,11 @@ proof fn lowest_terms_are_unique(a: Int, b: Int, c: Int, d: Int) {
   decreases b
   claim lowest_terms(a, b) == lowest_terms(c, d)
 
-  prove a.floor_div(b) * d <= c
-  prove c.floor_div(d) * b <= a
   prove a.floor_mod(b) * d == c.floor_mod(d) * b
 
   if a.floor_mod(b) != 0 {
     lowest_terms_are_unique(b, a.floor_mod(b), d, c.floor_mod(d))
   }
-
-  unfold lowest_terms(a, b)
-  unfold lowest_terms(c, d)
 }
 
 pub proof fn equal_ratios(a: Int, b: Int, c: Int, d: Int) {
@@ -67,8 +62,6 @@ pub proof fn ratios_divide(a: Int, b: Int, c: Int, d: Int) {
 pub proof fn ratios_compare(a: Int, b: Int, c: Int, d: Int) {
   require b > 0, d > 0
   claim ratio(a, b).is_less_than(ratio(c, d)) == (a * d < c * b)
-
-  ratios_subtract(a, b, c, d)
 }
 
 pub proof fn zero_adds_nothing(x: Rational) {
@@ -93,8 +86,6 @@ pub proof fn sums_join(first: [Rational], second: [Rational]) {
     rest = second[..second.size - 1]
     sums_join(first, rest)
     plus_is_associative(sum(first), sum(rest), last)
-  } else {
-    zero_adds_nothing(sum(first))
   }
 }
 
