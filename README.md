@@ -73,17 +73,39 @@ error. The station has no areas, the stretches next to it have no volumes, and t
 ## What's proved, and what's tested
 
 Proved, for any ground and template, of each calculation that finishes:
-- A side digs if its edge is below ground, and fills if it's above.
-- A stake is exactly on its slope and on the surveyed ground, and the slope reaches no surveyed point
-  before it. A side has no stake only if its edge is outside the survey, or its slope clears all of
-  the ground beyond the edge.
-- A section has areas exactly when both sides are staked, and a stretch has volumes exactly when both
-  of its ends have areas.
-- In a strip where road and ground are both straight, the cut and the fill are each the exact area of
-  their own triangle or trapezoid, and neither cancels the other.
-- Each stretch's cut and fill are exactly the averages of its ends' areas, times its length.
+- **Corners.** A side starts on the centerline, and each corner is where the pieces before it end.
+- **Slopes.** A side digs if its edge is below ground, and fills if it's above.
+- **Stakes.** A stake is exactly on its slope and on the surveyed ground, and the slope reaches no
+  surveyed point before it. A side has no stake only if its edge is outside the survey, or its slope
+  clears all of the ground beyond the edge.
+- **Misses.** A section has areas exactly when both sides are staked, and a stretch has volumes
+  exactly when both of its ends have areas.
+- **Strips.** A section is divided into upright strips, in which road and ground are both straight.
+  They run exactly from stake to stake, with no gap or overlap, over surveyed ground alone. A strip's
+  cut and fill are each the exact area of their own triangle or trapezoid.
+- **Areas.** A section's cut is the sum of the cuts of all its strips, on both sides, each counted
+  once. The same goes for its fill.
+- **Volumes.** Each stretch's cut and fill are exactly the averages of its ends' areas, times its
+  length. The totals are the exact sums of the stretches that have volumes, each counted once.
+- **Nothing cancels.** If the road runs below ground anywhere between the stakes, the section's exact
+  cut is above zero, and it's never less than any one strip's. The total cut is never less than any
+  one stretch's. The same goes for fill.
+- **Rounding.** A fraction rounds to the nearest whole number, and a tie goes away from zero.
+- **Exit codes.** Once a job is measured, the code is 3 if writing the tables fails. Otherwise it's 0
+  if every side was staked, and 1 if not. There are as many messages about misses as sides missed.
 
-Only tested: reading the job, placing the corners between the centerline and the edge, dividing a
-section into strips, adding up strips and stretches, printing, the exit codes, and that no input
-causes a crash. The whole exact report is compared with an independent model on random jobs. That no
-area or volume is negative is checked on every run.
+The proofs about figures start from the numbers that were read, and stop at the exact answers. So
+these are only tested:
+- Reading the job, except that its stations and ground points are proved to be in order.
+- Passing each station on to be measured, and each stretch to the total.
+- Writing the report: which figure goes in which cell, converting to meters, lowest terms, the
+  `INCOMPLETE` mark, and the words on standard error.
+- Exit code 2, and that no input causes a crash or a hang.
+
+On random jobs, the command's rounded tables, exact tables, standard error and exit code are all
+compared, byte for byte, with an independent model's.
+
+Checked on every run: no area or volume is negative, and the common factor that reduces a fraction
+divides both of its parts exactly. The proofs of the sums rely on that second check, since the library
+that finds the factor is only tested. If either check failed, the program would stop without printing
+any tables.
