@@ -87,12 +87,12 @@ Proved, for any ground and template, of each calculation that finishes:
   once. The same goes for its fill.
 - **Volumes.** Each stretch's cut and fill are exactly the averages of its ends' areas, times its
   length. The totals are the exact sums of the stretches that have volumes, each counted once.
-- **Nothing cancels.** If the road runs below ground anywhere between the stakes, the section's exact
-  cut is above zero, and it's never less than any one strip's. The total cut is never less than any
-  one stretch's. The same goes for fill.
+- **Nothing cancels.** If the road runs below ground anywhere in a strip, the section's exact cut is
+  above zero, and it's never less than any one strip's. The total cut is never less than any one
+  stretch's. The same goes for fill.
 - **Rounding.** A fraction rounds to the nearest whole number, and a tie goes away from zero.
 - **Exit codes.** Once a job is measured, the code is 3 if writing the tables fails. Otherwise it's 0
-  if every side was staked, and 1 if not. There are as many messages about misses as sides missed.
+  if every side was staked, and 1 if not. Standard error then gets as many messages as sides missed.
 
 The proofs about figures start from the numbers that were read, and stop at the exact answers. So
 these are only tested:

@@ -37,7 +37,9 @@ fn main() -> u8 {
 fn print_report(road: [Section], notation: report.Notation) -> u8 {
   spec is_staked = road.all(section => section.left is :staked(_) and section.right is :staked(_))
   claim result == 3 or result == if is_staked { 0 } else { 1 }
+  claim io.with_stdout.calls.size == 1
   claim (result != 3) == (io.with_stdout returned _)
+  claim if result != 3 { io.report.calls.size == report.misses(road).size }
 
   io.with_stdout(add => add(report.tables(road, notation))) catch e {
     return complain(exit_output_lost, "the output is incomplete: {e}")
