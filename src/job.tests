@@ -58,6 +58,11 @@ test "a file from Windows reads the same" {
   expect parse("\u{feff}{sample.replace("\n", "\r\n").replace(" ", "\t")}") == parse(sample)
 }
 
+test "a comment that ends in a lone carriage return doesn't hide the next line" {
+  station = parse(sample + " # fence\rground 12000 500")[0]
+  expect station.ground.points == [point(-9000, 1200), point(9000, 800), point(12000, 500)]
+}
+
 test "only a comment may hold bytes that aren't UTF-8" {
   expect parse(concat([sample, " # 5", [0xb0]])) == parse(sample)
   expect parse([0xb0]) fails Mistake { line: 1, message: "this isn't UTF-8 text" }
