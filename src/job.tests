@@ -1,4 +1,6 @@
+import random
 import ./helpers { point }
+import ./random_jobs { Scale, draw_job, job_text }
 
 const sample = """
   template lane
@@ -61,6 +63,36 @@ test "a file from Windows reads the same" {
 test "a comment that ends in a lone carriage return doesn't hide the next line" {
   station = parse(sample + " # fence\rground 12000 500")[0]
   expect station.ground.points == [point(-9000, 1200), point(9000, 800), point(12000, 500)]
+}
+
+fn pick(edit rng: random.Rng, choices: [Str]) -> Text { choices[rng.below(choices.size)] }
+
+// Writes the same lines with any mix of spacing, comments and line endings.
+fn retyped(lines: [Str], seed: u32) -> Text {
+  var rng = random.new(seed), text = ""
+  for line in lines {
+    text.add(pick(edit rng, ["", "  ", "\t"]))
+    text.add(line.replace(" ", pick(edit rng, [" ", "   ", "\t"])))
+    text.add(pick(edit rng, ["", " ", "#", " # 5° # fence", "# ground 0 0"]))
+
+    // A line feed straight after a carriage return would be part of the same ending.
+    text.add(pick(edit rng, ["\r", "\r\n", if text.ends_with("\r") { "\r" } else { "\n" }]))
+  }
+
+  text
+}
+
+test "spacing, comments and line endings never change a job" (seed: u32, scale: Scale) {
+  plain = job_text(draw_job(seed, scale))
+  lines = plain.replace("\n", each("\n", "\n\n")).lines()
+  expect parse(retyped(lines, seed)) == parse(plain)
+}
+
+test "spacing, comments and line endings never move a mistake" (seed: u32) {
+  var lines = sample.lines()
+  at = each(0..=lines.size)
+  lines.insert(at, "grund 0 0")
+  expect parse(retyped(lines, seed)) fails Mistake { line, .. } and line == at + 1
 }
 
 test "only a comment may hold bytes that aren't UTF-8" {
