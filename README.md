@@ -40,7 +40,8 @@ With no file, or with `-`, it reads standard input.
 
 ## The job file
 
-All lengths are whole millimeters, `#` starts a comment, and indentation doesn't matter.
+All lengths are whole millimeters, `#` starts a comment, and indentation doesn't matter. Any line
+may end in LF, CR LF or CR.
 
     template ditched        # one side of the road, from the centerline outward
       surface 3600 -72      # a piece's width, and its rise (negative for a fall)

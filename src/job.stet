@@ -51,9 +51,9 @@ type Line { number: Int, keyword: Keyword, operands: List<Str> }
 // Leaves out comments and blank lines. A comment may be in any encoding.
 fn read_lines(input: [u8]) -> List<Line> {
   byte_order_mark = "\u{feff}"
-  var lines = List<Line>(), number = 0
-  for raw in (input.strip_prefix(byte_order_mark) else input).split('\n') {
-    number += 1
+  var lines = List<Line>()
+  for index, raw in split_lines(input.strip_prefix(byte_order_mark) else input) {
+    number = index + 1
     (content, _) = raw.cut('#')
     text = content.utf8() else fail Mistake { line: number, message: "this isn't UTF-8 text" }
     var words = text.words().list()
@@ -66,6 +66,16 @@ fn read_lines(input: [u8]) -> List<Line> {
     }
 
     lines.push(Line { number, keyword, operands: words })
+  }
+
+  lines
+}
+
+// A line ends in LF, CR LF or a lone CR, and one file may mix them.
+fn split_lines(input: [u8]) -> List<[u8]> {
+  var lines = List<[u8]>()
+  for part in input.split('\n') {
+    for line in (part.strip_suffix("\r") else part).split('\r') { lines.push(line) }
   }
 
   lines
