@@ -173,3 +173,18 @@ test "a reader that goes away ends the tool with 141" with scenarios {
     expect process.wait_for_exit(1m) == 141
   })
 }
+
+test "a miss is still reported when the reader goes away" with scenarios {
+  with_tool(() => {
+    process = start_command("")
+    process.close_output()
+    process.type_text(level_job([0, 9000]))
+    process.close_input()
+    expect process.wait_for_exit(1m) == 141
+    expect process.stderr() == """
+      cutfill: station 10000, left: the slope misses the surveyed ground
+      cutfill: station 10000, right: the slope misses the surveyed ground
+
+      """
+  })
+}
