@@ -41,6 +41,10 @@ fn print_report(road: [Section], notation: report.Notation) -> u8 {
   claim (result != 3) == (io.with_stdout returned _)
   claim if result != 3 { io.report.calls.size == report.misses(road).size }
 
+  // A closed pipe ends the tool as it writes, so every miss has to be sent out before then.
+  claim before io.with_stdout { io.report.calls.size == report.misses(road).size }
+  claim never uses Stdout except [io.with_stdout]
+
   io.with_stdout(add => add(report.tables(road, notation))) catch e {
     return complain(exit_output_lost, "the output is incomplete: {e}")
   }
