@@ -60,8 +60,8 @@ To give each side its own template, name the left and then the right: `road 1002
 ## When a slope misses
 
 The ground is never extended past its last surveyed point. If a slope doesn't meet it by then, or the
-edge itself is outside the survey, that side gets no stake, and is named in the table and on standard
-error. The station has no areas, the stretches next to it have no volumes, and the total is marked
+edge itself is outside the survey, that side gets no stake, and is named on standard error and then in
+the table. The station has no areas, the stretches next to it have no volumes, and the total is marked
 `INCOMPLETE`.
 
 | Exit code | Meaning |
@@ -70,6 +70,7 @@ error. The station has no areas, the stretches next to it have no volumes, and t
 | 1 | A side missed the surveyed ground. The rest is still printed. |
 | 2 | The command line or the job has a mistake, or the file can't be read. |
 | 3 | The output couldn't be written. |
+| 141 | The output's reader went away, as `head` does. |
 
 ## What's proved, and what's tested
 
@@ -92,8 +93,9 @@ Proved, for any ground and template, of each calculation that finishes:
   above zero, and it's never less than any one strip's. The total cut is never less than any one
   stretch's. The same goes for fill.
 - **Rounding.** A fraction rounds to the nearest whole number, and a tie goes away from zero.
+- **Warnings.** Before the tables are written, standard error is sent as many messages as sides missed.
 - **Exit codes.** Once a job is measured, the code is 3 if writing the tables fails. Otherwise it's 0
-  if every side was staked, and 1 if not. Standard error then gets as many messages as sides missed.
+  if every side was staked, and 1 if not. A closed pipe ends the tool before it can choose a code.
 
 The proofs about figures start from the numbers that were read, and stop at the exact answers. So
 these are only tested:
@@ -101,7 +103,7 @@ these are only tested:
 - Passing each station on to be measured, and each stretch to the total.
 - Writing the report: which figure goes in which cell, converting to meters, lowest terms, the
   `INCOMPLETE` mark, and the words on standard error.
-- Exit code 2, and that no input causes a crash or a hang.
+- Exit codes 2 and 141, and that no input causes a crash or a hang.
 
 On random jobs, the command's rounded tables, exact tables, standard error and exit code are all
 compared, byte for byte, with an independent model's.

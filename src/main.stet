@@ -45,12 +45,13 @@ fn print_report(road: [Section], notation: report.Notation) -> u8 {
   claim before io.with_stdout { io.report.calls.size == report.misses(road).size }
   claim never uses Stdout except [io.with_stdout]
 
+  var exit_code: u8 = 0
+  for miss in report.misses(road) { exit_code = complain(exit_missed, miss) }
+
   io.with_stdout(add => add(report.tables(road, notation))) catch e {
     return complain(exit_output_lost, "the output is incomplete: {e}")
   }
 
-  var exit_code: u8 = 0
-  for miss in report.misses(road) { exit_code = complain(exit_missed, miss) }
   exit_code
 }
 

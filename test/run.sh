@@ -26,4 +26,6 @@ expect_exit 2 "$PROGRAM" missing
 
 if [ -c /dev/full ]; then
   expect_exit 3 "$PROGRAM" "$examples/widening.txt" > /dev/full
+  expect_exit 3 "$PROGRAM" short > /dev/full
+  grep -qF 'station 40000, right: the slope misses' err
 fi
