@@ -75,6 +75,7 @@ the table. The station has no areas, the stretches next to it have no volumes, a
 ## What's proved, and what's tested
 
 Proved, for any ground and template, of each calculation that finishes:
+- **Stations.** Each station that was read is measured and passed to the report, once and in order.
 - **Corners.** A side starts on the centerline, and each corner is where the pieces before it end.
 - **Slopes.** A side digs if its edge is below ground, and fills if it's above.
 - **Stakes.** A stake is exactly on its slope and on the surveyed ground, and the slope reaches no
@@ -94,16 +95,18 @@ Proved, for any ground and template, of each calculation that finishes:
   stretch's. The same goes for fill.
 - **Rounding.** A fraction rounds to the nearest whole number, and a tie goes away from zero.
 - **Warnings.** Before the tables are written, standard error is sent as many messages as sides missed.
-- **Exit codes.** Once a job is measured, the code is 3 if writing the tables fails. Otherwise it's 0
-  if every side was staked, and 1 if not. A closed pipe ends the tool before it can choose a code.
+- **Exit codes.** The code is 2 if a job can't be read or is refused. Once it's measured, the code is
+  3 if writing the tables fails. Otherwise it's 0 if every side was staked, and 1 if not. A closed pipe
+  ends the tool before it can choose a code.
 
 The proofs about figures start from the numbers that were read, and stop at the exact answers. So
 these are only tested:
-- Reading the job, except that its stations and ground points are proved to be in order.
-- Passing each station on to be measured, and each stretch to the total.
+- Reading the job, and which jobs are refused. Its stations and ground points are proved to be in order.
+- Within the report, passing the sections on to be averaged, and each stretch to the total.
 - Writing the report: which figure goes in which cell, converting to meters, lowest terms, the
   `INCOMPLETE` mark, and the words on standard error.
-- Exit codes 2 and 141, and that no input causes a crash or a hang.
+- The exit codes for a wrong command line and for a closed pipe.
+- That no input causes a crash or a hang.
 
 On random jobs, the command's rounded tables, exact tables, standard error and exit code are all
 compared, byte for byte, with an independent model's.

@@ -21,6 +21,17 @@ const exit_bad_input: u8 = 2
 const exit_output_lost: u8 = 3
 
 fn main() -> u8 {
+  // The report has every station that was read, and the exit code is the report's.
+  claim before print_report(reported, _) {
+    any job.parse returned parsed { reported == parsed.map(station => sections.measure(station)) }
+  }
+
+  claim every print_report returned exit_code { result == exit_code }
+
+  // Only the command line, or a job that can't be read, keeps the report from being printed.
+  claim print_report called or read_input failed or job.parse failed or cli.read failed
+  claim if read_input failed or job.parse failed { result == 2 }
+
   options = cli.read<Options>("cutfill") catch e { return cli.report(e) }
   input = read_input(options.file) catch e { return complain(exit_bad_input, "{e}") }
   stations = job.parse(input) catch mistake {
