@@ -20,6 +20,19 @@ grep -q total out
 grep -q total out
 [ "$(wc -c < out)" -lt 10000000 ]
 
+# Level sections 10 m apart, with 10 m2 of cut and 4.75 m2 of fill by turns. Each of the 5,000
+# stretches holds 50 m3 of cut and 23.75 m3 of fill.
+awk 'BEGIN {
+  print "template t\nsurface 4000 0\ncut 2:1\nfill 3:1"
+  for (station = 0; station <= 5000; station++) {
+    height = station % 2 ? -500 : 1000
+    print "station", station * 10000
+    print "road 0 t\nground -10000", height, "\nground 10000", height
+  }
+}' > level
+"$PROGRAM" level > out
+grep -qx ' *total  *250000.000  118750.000' out
+
 # One section 100 km wide, over ground that zigzags 1 m above and below it. Each meter holds
 # a quarter of a square meter of cut, and as much fill. Each side slope adds 1/8 of cut.
 awk 'BEGIN {
