@@ -4,10 +4,14 @@
 - **Which point is a side's "edge"?** Here it's the outermost point of the template, past any ditch.
   So a ditch is built wherever its template is used, even on a fill, and a station can name another
   template for each side. The other reading, where the shoulder decides and a fill drops its ditch,
-  would give other stakes and volumes.
+  would give other stakes and volumes. The example's last station has 19.221 m2 of fill with a ditch,
+  and 17.303 m2 without one.
 - **What does a station with a missed slope add to the totals?** Here, nothing. It has no areas, the
   stretches on either side of it have no volumes, and the totals say that they're incomplete. Its
   neighbors aren't averaged across it.
+- **Should a job have to mark its end?** Here it doesn't. So a file that was cut short, even within its
+  last number, is measured with no warning if what's left is a valid job. A required `end` line would
+  catch that, but every job written so far would need one.
 
 ## Rules that must always hold
 1. A stake stands exactly where its slope first meets the surveyed ground, going outward.
@@ -25,7 +29,8 @@
   template needs at least one `surface`, and has to come before the stations that use it.
 - A piece may have no width, as a curb's face does. The ground can't be upright, and a side slope can
   be neither upright nor flat.
-- Lengths have to fit in 64 bits. A slope's two numbers may each have up to nine decimal places.
+- Lengths have to fit in 64 bits. A slope's two numbers may each have up to nine decimal places,
+  and may have an exponent, as in `1e3`.
 - The template is the finished earth. Nothing is allowed for pavement, topsoil, shrinkage, swell or
   the road's curves.
 - Figures are rounded to the nearest, with ties going away from zero.
