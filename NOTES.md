@@ -1,17 +1,7 @@
 # Notes
 
 ## Open questions about the spec
-- **Which point is a side's "edge"?** Here it's the outermost point of the template, past any ditch.
-  So a ditch is built wherever its template is used, even on a fill, and a station can name another
-  template for each side. The other reading, where the shoulder decides and a fill drops its ditch,
-  would give other stakes and volumes. The example's last station has 19.221 m2 of fill with a ditch,
-  and 17.303 m2 without one.
-- **What does a station with a missed slope add to the totals?** Here, nothing. It has no areas, the
-  stretches on either side of it have no volumes, and the totals say that they're incomplete. Its
-  neighbors aren't averaged across it.
-- **Should a job have to mark its end?** Here it doesn't. So a file that was cut short, even within its
-  last number, is measured with no warning if what's left is a valid job. A required `end` line would
-  catch that, but every job written so far would need one.
+None.
 
 ## Rules that must always hold
 1. A stake stands exactly where its slope first meets the surveyed ground, going outward.
@@ -21,18 +11,27 @@
 4. Digging and filling never cancel, within a section or between sections.
 5. A volume is the average of two neighboring sections' areas, times the distance between them.
 6. Nothing is rounded until it's printed.
+7. No soil appears or vanishes. Exactly, each stretch's cut is kept + sent + waste, its need is
+   kept + received + borrow, and its hauls add up to its sent and received. No volume is negative.
+8. No haul exceeds the reach, or touches or crosses an unmeasured stretch, and unfit soil never
+   becomes fill.
+9. No allowed plan borrows less, or borrows the same with less hauling.
 
 ## Other rules that a user would notice
+- A side's edge is the outermost point that's built, past any ditch. So a ditch is built wherever its
+  template is used, even on a fill.
 - An edge that's exactly on the ground is its own stake, and its slope is printed as `none`.
 - A slope that only touches the ground has met it, even at the last surveyed point.
 - Pieces are laid in the order written, and `surface` and `ditch` pieces are measured alike. A
   template needs at least one `surface`, and has to come before the stations that use it.
 - A piece may have no width, as a curb's face does. The ground can't be upright, and a side slope can
   be neither upright nor flat.
-- Lengths have to fit in 64 bits. A slope's two numbers may each have up to nine decimal places,
-  and may have an exponent, as in `1e3`.
-- The template is the finished earth. Nothing is allowed for pavement, topsoil, shrinkage, swell or
-  the road's curves.
+- Lengths, the reach among them, have to fit in 64 bits. A slope's two numbers may each have up to
+  nine decimal places, and may have an exponent, as in `1e3`.
+- The template is the finished earth. Nothing is allowed for pavement, topsoil or the road's curves.
+  Shrinkage and swell count only in the Balance and Hauls tables.
 - Figures are rounded to the nearest, with ties going away from zero.
 - If no stretch was measured, as with a single station, the total is `-` and not 0.
 - One mistake in a job is reported, with its line, and no tables are printed.
+- A haul's exact distance, which may end in half a millimeter, is what's compared with the reach.
+- A haul has its row however small it is, even if its volume prints as 0.000.

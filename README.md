@@ -41,7 +41,8 @@ With no file, or with `-`, it reads standard input.
 ## The job file
 
 All lengths are whole millimeters, `#` starts a comment, and indentation doesn't matter. Any line
-may end in LF, CR LF or CR.
+may end in LF, CR LF or CR. Nothing marks the end of a job, so a file that was cut short may go
+unnoticed: if what's left is a valid job, it's measured with no warning.
 
     template ditched        # one side of the road, from the centerline outward
       surface 3600 -72      # a piece's width, and its rise (negative for a fall)
@@ -62,7 +63,7 @@ To give each side its own template, name the left and then the right: `road 1002
 The ground is never extended past its last surveyed point. If a slope doesn't meet it by then, or the
 edge itself is outside the survey, that side gets no stake, and is named on standard error and then in
 the table. The station has no areas, the stretches next to it have no volumes, and the total is marked
-`INCOMPLETE`.
+`INCOMPLETE`. Its neighbors are never averaged across it.
 
 | Exit code | Meaning |
 |-|-|
