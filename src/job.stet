@@ -1,20 +1,26 @@
-// Reads a job file. It's a series of blocks, each headed by a `template` or a `station` line.
+// Reads a job file. After any `shrink` and `reach` lines, it's a series of blocks, each headed by a
+// `template` or a `station` line.
 import ./geometry { Millimeters, Point }
 import ./ground { Ground }
 import ./sections { Station }
+import ./soil { Shrink, Terms }
 import ./stakes { Slope, Slopes }
 import ./templates { HalfRoad, Piece, Template }
 
+pub data Job { terms: Terms, stations: List<Station> }
 pub data Mistake { line: Int?, message: Text }
 
 // Returns one station or more, in order along the road.
-pub fn parse(input: [u8]) -> List<Station> {
+pub fn parse(input: [u8]) -> Job {
   claim if succeeds {
-    result.size > 0 and every at in 1..result.size { result[at - 1].distance < result[at].distance }
+    found = result.stations
+    found.size > 0 and every at in 1..found.size { found[at - 1].distance < found[at].distance }
   }
 
   lines = read_lines(input)
-  var known = Map<Text, Template>(), stations = List<Station>(), start = 0
+  var start = lines.find_where(line => line.keyword is not :shrink | :reach) else lines.size
+  terms = read_terms(lines[..start])
+  var known = Map<Text, Template>(), stations = List<Station>()
   while start < lines.size {
     head = lines[start]
     rest = lines[start + 1..]
@@ -32,7 +38,7 @@ pub fn parse(input: [u8]) -> List<Station> {
     fail Mistake { line: none, message: "the job has no stations" }
   }
 
-  stations
+  Job { terms, stations }
 }
 
 table Keyword | operands: Str {
@@ -44,6 +50,9 @@ table Keyword | operands: Str {
   station     | "DISTANCE"
   road        | "ELEVATION TEMPLATE [RIGHT_TEMPLATE]"
   ground      | "OFFSET ELEVATION"
+  unfit       | ""
+  shrink      | "PERCENT"
+  reach       | "DISTANCE"
 }
 
 type Line { number: Int, keyword: Keyword, operands: List<Str> }
@@ -81,6 +90,19 @@ fn split_lines(input: [u8]) -> List<[u8]> {
   lines
 }
 
+fn read_terms(lines: [Line]) -> Terms {
+  var terms = Terms {}
+  for at, line in lines {
+    if lines[..at].any(earlier => earlier.keyword == line.keyword) {
+      fail line.mistake("this job already has a '{line.keyword.name}' line")
+    }
+
+    if line.keyword is :shrink { terms.shrink = line.shrink() } else { terms.reach = line.reach() }
+  }
+
+  terms
+}
+
 fn add_template(edit known: Map<Text, Template>, head: Line, body: [Line]) {
   [name] = head.operands else fail head.wrong_operands()
   if known.has(name) {
@@ -106,9 +128,21 @@ fn add_station(edit stations: List<Station>, known: Map<Text, Template>, head: L
     fail head.mistake("stations have to increase, but {distance} follows {previous.distance}")
   }
 
-  allow_only([:road, :ground], head, body)
+  allow_only([:road, :ground, :unfit], head, body)
   (left, right) = only_line(:road, head, body).halves(known)
-  stations.push(Station { distance, left, right, ground: read_ground(head, body) })
+  ground = read_ground(head, body)
+  stations.push(Station { distance, left, right, ground, is_unfit: is_marked_unfit(body) })
+}
+
+fn is_marked_unfit(body: [Line]) -> Bool {
+  marks = body.filter(line => line.keyword is :unfit)
+  first = marks.first() else return false
+  if not first.operands.is_empty() { fail first.wrong_operands() }
+  if marks.get(1) is some(second) {
+    fail second.mistake("this station is already marked 'unfit'")
+  }
+
+  true
 }
 
 fn read_ground(head: Line, body: [Line]) -> Ground {
@@ -132,6 +166,10 @@ fn read_ground(head: Line, body: [Line]) -> Ground {
 
 fn allow_only(allowed: [Keyword], head: Line, body: [Line]) {
   if body.first_where(line => not allowed.has(line.keyword)) is some(stray) {
+    if stray.keyword is :shrink | :reach {
+      fail stray.mistake("'{stray.keyword.name}' has to come before the first template")
+    }
+
     fail stray.mistake("'{stray.keyword.name}' doesn't belong in a {head.keyword.name}")
   }
 }
@@ -143,6 +181,19 @@ fn only_line(keyword: Keyword, head: Line, body: [Line]) -> Line {
     [_, second, ..] =>
       fail second.mistake("this {head.keyword.name} already has a '{keyword.name}' line")
   }
+}
+
+fn Line.shrink(self) -> Shrink {
+  [word] = @operands else fail @wrong_operands()
+  if word.to_int() is some(number) and Shrink.of(number) is some(percent) { return percent }
+  fail @mistake("'{word}' isn't a whole percentage from -99 to 99")
+}
+
+fn Line.reach(self) -> Millimeters {
+  [word] = @operands else fail @wrong_operands()
+  distance = @millimeters(word)
+  if distance < 0 { fail @mistake("a reach can't be negative") }
+  distance
 }
 
 fn Line.piece(self) -> Piece {
@@ -200,7 +251,8 @@ fn Line.millimeters(self, word: Str) -> Millimeters {
 fn Line.mistake(self, message: Str) -> Mistake { Mistake { line: @number, message } }
 
 fn Line.wrong_operands(self) -> Mistake {
-  @mistake("expected '{@keyword.name} {@keyword.operands}'")
+  form = "{@keyword.name} {@keyword.operands}"
+  @mistake("expected '{form.trim_end()}'")
 }
 
 fn Line.lacks(self, keyword: Keyword) -> Mistake {

@@ -24,7 +24,7 @@ fn with_line(number: Int, replacement: Str) -> Text {
 }
 
 test "a station holds its template and its ground" {
-  station = parse(sample)[0]
+  station = parse(sample).stations[0]
   expect station.left == station.right
   expect station.left.corners == [point(0, 1000), point(3000, 940), point(3900, 640)]
   expect 2 * station.left.slopes.cut.run == 3 * station.left.slopes.cut.height
@@ -34,17 +34,18 @@ test "a station holds its template and its ground" {
 
 test "each side may have its own template" {
   wide = "template wide\nsurface 5000 0\ncut 1:1\nfill 1:1\n"
-  station = parse(wide + sample.replace("1000 lane", "1000 lane wide"))[0]
+  station = parse(wide + sample.replace("1000 lane", "1000 lane wide")).stations[0]
   expect (station.left.edge(), station.right.edge()) == (point(3900, 640), point(5000, 1000))
 }
 
 test "pieces are laid in the order written, whatever their kind" {
-  station = parse(sample.replace("fill 3:1", "fill 3:1\nsurface 100 7"))[0]
+  station = parse(sample.replace("fill 3:1", "fill 3:1\nsurface 100 7")).stations[0]
   expect station.left.corners[2..] == [point(3900, 640), point(4000, 647)]
 }
 
 test "a slope keeps all nine decimal places" {
-  slope = parse(sample.replace("1.5:1", "999999999.999999999:0.000000001"))[0].left.slopes.cut
+  slope =
+    parse(sample.replace("1.5:1", "999999999.999999999:0.000000001")).stations[0].left.slopes.cut
   expect slope.run == 999_999_999_999_999_999 * slope.height
 }
 
@@ -61,7 +62,7 @@ test "a file from Windows reads the same" {
 }
 
 test "a comment that ends in a lone carriage return doesn't hide the next line" {
-  station = parse(sample + " # fence\rground 12000 500")[0]
+  station = parse(sample + " # fence\rground 12000 500").stations[0]
   expect station.ground.points == [point(-9000, 1200), point(9000, 800), point(12000, 500)]
 }
 
@@ -142,4 +143,46 @@ test "lengths are whole millimeters" {
   word = each("1.5", "1,000", "9223372036854775808", "-9223372036854775808")
   expect with_line(9, "ground {word} 0")
     == "9: '{word}' isn't a whole number of millimeters, or is too large"
+}
+
+test "shrink and reach may come in either order, or be left out" {
+  expect parse(sample).terms == Terms { shrink: 0, reach: none }
+  expect parse("shrink 99\n" + sample).terms == Terms { shrink: 99, reach: none }
+  expect parse(each("shrink -99\nreach 0\n", "reach 0\n\n# rock\nshrink -99\n") + sample).terms
+    == Terms { shrink: -99, reach: 0 }
+}
+
+fn with_heading(lines: Str) -> Text { with_line(1, "{lines}\ntemplate lane") }
+
+test "mistakes in shrink and reach" {
+  expect with_heading("shrink") == "1: expected 'shrink PERCENT'"
+  expect with_heading("reach 1 2") == "1: expected 'reach DISTANCE'"
+  expect with_heading("reach -1") == "1: a reach can't be negative"
+  expect with_heading("reach 1.5")
+    == "1: '1.5' isn't a whole number of millimeters, or is too large"
+  for word in ["100", "-100", "1.5", "15%"] {
+    expect with_heading("shrink {word}") == "1: '{word}' isn't a whole percentage from -99 to 99"
+  }
+
+  for name in ["shrink", "reach"] {
+    expect with_heading("shrink 0\nreach 0\n{name} 0") == "3: this job already has a '{name}' line"
+    expect with_line(2, "{name} 5") == "2: '{name}' has to come before the first template"
+    expect with_line(8, "{name} 5") == "8: '{name}' has to come before the first template"
+  }
+
+  expect parse("shrink 5") fails Mistake { line: none, message: "the job has no stations" }
+}
+
+test "unfit may be anywhere among a station's lines, and marks only that station" {
+  var lines = sample.lines()
+  lines.insert(each(7..=10), "unfit")
+  lines.push("station 1\nroad 0 lane\nground 0 0\nground 1 0")
+  expect parse(lines.join("\n")).stations.map(station => station.is_unfit) == [true, false]
+}
+
+test "mistakes in unfit" {
+  expect with_heading("unfit") == "1: expected a template or a station to begin before this line"
+  expect with_line(6, "unfit") == "6: 'unfit' doesn't belong in a template"
+  expect with_line(7, "station 0\nunfit clay") == "8: expected 'unfit'"
+  expect with_line(7, "station 0\nunfit\nunfit") == "9: this station is already marked 'unfit'"
 }

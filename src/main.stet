@@ -23,7 +23,9 @@ const exit_output_lost: u8 = 3
 fn main() -> u8 {
   // The report has every station that was read, and the exit code is the report's.
   claim before print_report(reported, _) {
-    any job.parse returned parsed { reported == parsed.map(station => sections.measure(station)) }
+    any job.parse returned parsed {
+      reported == parsed.stations.map(station => sections.measure(station))
+    }
   }
 
   claim every print_report returned exit_code { result == exit_code }
@@ -34,12 +36,12 @@ fn main() -> u8 {
 
   options = cli.read<Options>("cutfill") catch e { return cli.report(e) }
   input = read_input(options.file) catch e { return complain(exit_bad_input, "{e}") }
-  stations = job.parse(input) catch mistake {
+  given = job.parse(input) catch mistake {
     place = if mistake.line is some(number) { "line {number}: " } else { "" }
     return complain(exit_bad_input, place + mistake.message)
   }
 
-  road = stations.map(station => sections.measure(station))
+  road = given.stations.map(station => sections.measure(station))
   notation: report.Notation = if options.exact { :exact } else { :rounded }
   print_report(road, notation)
 }

@@ -161,8 +161,8 @@ test "a damaged job is refused or measured, and never panics" (position: u16, ne
   var input = copy example
   index = Int(position) % input.size
   if new_byte is some(byte) { input[index] = byte } else { input.truncate(index) }
-  stations = job.parse(input) catch _ { return }
-  road = stations.map(station => sections.measure(station))
+  given = job.parse(input) catch _ { return }
+  road = given.stations.map(station => sections.measure(station))
   expect report.tables(road, :rounded).contains("total")
 }
 

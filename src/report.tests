@@ -4,7 +4,7 @@ import ./random_jobs { Scale, draw_job, job_text }
 
 test "the exact and the rounded tables match the model" (seed: u32, scale: Scale) {
   sites = draw_job(seed, scale)
-  road = job.parse(job_text(sites)).map(station => sections.measure(station))
+  road = job.parse(job_text(sites)).stations.map(station => sections.measure(station))
   expect tables(road, :exact) == model.run(sites, is_exact: true).stdout
   expect tables(road, :rounded) == model.run(sites, is_exact: false).stdout
 }
@@ -20,7 +20,7 @@ test "the tables match the model at the limits of every length" {
     ground: [(-far, end), (far, -end)],
   })
 
-  road = job.parse(job_text(sites)).map(station => sections.measure(station))
+  road = job.parse(job_text(sites)).stations.map(station => sections.measure(station))
   expect misses(road).is_empty()
   notation = each(Notation.all)
   expect tables(road, notation) == model.run(sites, is_exact: notation is :exact).stdout

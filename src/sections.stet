@@ -8,14 +8,26 @@ import ./rational
 import ./stakes { Outcome, Stake }
 import ./templates { HalfRoad }
 
-// `distance` is measured along the road.
-pub data Station { distance: Millimeters, left: HalfRoad, right: HalfRoad, ground: Ground }
+// `distance` is measured along the road. An unfit station's cut can't be used as fill.
+pub data Station {
+  distance: Millimeters,
+  left: HalfRoad,
+  right: HalfRoad,
+  ground: Ground,
+  is_unfit: Bool = false,
+}
 
 // On both sides, a stake's offset is measured outward from the centerline.
-pub data Section { distance: Millimeters, left: Outcome, right: Outcome, areas: Earthwork? }
+pub data Section {
+  distance: Millimeters,
+  left: Outcome,
+  right: Outcome,
+  areas: Earthwork?,
+  is_unfit: Bool = false,
+}
 
 pub fn measure(station: Station) -> Section {
-  claim result.distance == station.distance
+  claim result.distance == station.distance and result.is_unfit == station.is_unfit
   claim is_correct_for(station.left, station.ground.mirrored(), result.left)
   claim is_correct_for(station.right, station.ground, result.right)
 
@@ -45,7 +57,14 @@ pub fn measure(station: Station) -> Section {
   left = stakes.find(left_ground, station.left.edge(), station.left.slopes)
   right = stakes.find(station.ground, station.right.edge(), station.right.slopes)
 
-  var section = Section { distance: station.distance, left, right, areas: none }
+  var section = Section {
+    distance: station.distance,
+    left,
+    right,
+    areas: none,
+    is_unfit: station.is_unfit,
+  }
+
   if left is :staked(left_stake) and right is :staked(right_stake) {
     proof staked_side_is_surveyed(left_ground, station.left, left_stake)
     proof staked_side_is_surveyed(station.ground, station.right, right_stake)
