@@ -137,6 +137,31 @@ pub fn Fraction.reduced(self) -> Fraction {
   lowest
 }
 
+// Returns the smallest denominator that all of the fractions can be written over.
+pub fn common_denominator(fractions: [Fraction]) -> Integer {
+  claim result.value() > 0
+
+  var common = Integer.from_int(1)
+  for next in fractions {
+    invariant common.value() > 0
+
+    missing = Fraction(copy common, next.reduced().denominator).reduced().denominator
+    common = common.mul(missing)
+  }
+
+  common
+}
+
+// Returns the numerator that this number has when it's written over a common denominator.
+pub fn Fraction.numerator_over(self, common: Integer) -> Integer {
+  require common.sign() > 0
+  claim rational.ratio(result.value(), common.value()) == @value()
+
+  numerator = without_factor(@numerator.mul(common), @denominator)
+  proof rational.equal_ratios(numerator.value(), common.value(), @top(), @bottom())
+  numerator
+}
+
 fn without_factor(number: Integer, factor: Integer) -> Integer {
   claim result.value() * factor.value() == number.value()
 

@@ -30,3 +30,10 @@ test "a sum that's too long to reduce is still exact" {
   expect sum(terms).denominator.magnitude.bit_length() > max_bits_to_reduce
   expect "{sum(terms + [ratio(2, 3)] + terms.map(term => term.neg()))}" == "2/3"
 }
+
+test "fractions are written over their smallest common denominator" {
+  fractions = [ratio(1, 4), ratio(-35, 42), ratio(0, 11), ratio(2, 1)]
+  common = common_denominator(fractions)
+  expect fractions.map(number => "{number.numerator_over(common)}/{common}")
+    == ["3/12", "-10/12", "0/12", "24/12"]
+}

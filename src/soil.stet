@@ -1,8 +1,76 @@
 // Works out how much soil each stretch has, and how much it needs.
+//
+// Soil is counted as dug, in grains. A grain is a fraction of a cubic millimeter, chosen for each
+// road so that all of its volumes are whole numbers. That keeps a plan exact, without the cost of
+// reducing a long fraction at every step.
+import big { Integer }
+import ./fraction { Fraction }
 import ./geometry { Millimeters }
+import ./sections { Section }
+import ./volumes
 
 // The percentage that dug soil loses when it's packed. It's negative for rock, which swells.
 pub type Shrink = Int where -99 <= it <= 99
 
 // `reach` is the longest haul that's allowed, if there's a limit.
 pub data Terms { shrink: Shrink = 0, reach: Millimeters? = none }
+
+// A stretch's cut is kept + spare + unfit, and its need is kept + short.
+pub data Soil { kept: Integer, spare: Integer, short: Integer, unfit: Integer }
+  where kept.sign() >= 0 and spare.sign() >= 0 and short.sign() >= 0 and unfit.sign() >= 0
+
+// A stretch and its soil, which is unknown if the stretch has no volumes.
+pub data Lot { from: Millimeters, to: Millimeters, soil: Soil? }
+
+pub data Inventory { grains_per_mm3: Integer, lots: List<Lot> }
+
+pub fn inventory(road: [Section], shrink: Shrink) -> Inventory {
+  require road.size > 0
+
+  exact = List.filled_by(road.size - 1, at => amounts_between(road[at], road[at + 1], shrink))
+  var fractions = List<Fraction>()
+  for amounts in exact {
+    if amounts is some(known) { fractions.append([known.cut, known.usable, known.need]) }
+  }
+
+  grains_per_mm3 = fraction.common_denominator(fractions)
+  lots = List.filled_by(exact.size, at => Lot {
+    from: road[at].distance,
+    to: road[at + 1].distance,
+    soil: exact[at].map(amounts => amounts.in_grains(grains_per_mm3)),
+  })
+
+  Inventory { grains_per_mm3, lots }
+}
+
+// These are in cubic millimeters.
+data Amounts { cut: Fraction, usable: Fraction, need: Fraction }
+
+fn amounts_between(start: Section, end: Section, shrink: Shrink) -> Amounts? {
+  first = try start.areas
+  second = try end.areas
+  (from, to) = (start.distance, end.distance)
+  fill = volumes.of_areas(first.fill, second.fill, from, to)
+  Amounts {
+    cut: volumes.of_areas(first.cut, second.cut, from, to),
+    usable: volumes.of_areas(
+      if start.is_unfit { Fraction.whole(0) } else { first.cut },
+      if end.is_unfit { Fraction.whole(0) } else { second.cut },
+      from,
+      to,
+    ),
+    need: fill.mul(Fraction.whole(100)).div(Fraction.whole(100 - shrink)),
+  }
+}
+
+fn Amounts.in_grains(self, grains_per_mm3: Integer) -> Soil {
+  cut = @cut.numerator_over(grains_per_mm3)
+  usable = @usable.numerator_over(grains_per_mm3)
+  need = @need.numerator_over(grains_per_mm3)
+  kept = lesser(usable, need)
+  Soil { kept, spare: usable.sub(kept), short: need.sub(kept), unfit: cut.sub(usable) }
+}
+
+pub fn lesser(a: Integer, b: Integer) -> Integer {
+  if a.compare(b) <= 0 { a } else { b }
+}

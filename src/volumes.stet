@@ -24,14 +24,18 @@ fn between(start: Section, end: Section) -> Stretch {
 
   var stretch = Stretch { from: start.distance, to: end.distance, volumes: none }
   if start.areas is some(first) and end.areas is some(second) {
-    length = Fraction.whole(end.distance).sub(Fraction.whole(start.distance))
     stretch.volumes = Earthwork {
-      cut: first.cut.add(second.cut).half().mul(length),
-      fill: first.fill.add(second.fill).half().mul(length),
+      cut: of_areas(first.cut, second.cut, start.distance, end.distance),
+      fill: of_areas(first.fill, second.fill, start.distance, end.distance),
     }
   }
 
   stretch
+}
+
+// Returns the volume of a stretch whose ends have these areas.
+pub fn of_areas(first: Fraction, second: Fraction, from: Millimeters, to: Millimeters) -> Fraction {
+  first.add(second).half().mul(Fraction.whole(to).sub(Fraction.whole(from)))
 }
 
 // Adds up the stretches that have volumes.

@@ -1,11 +1,4 @@
-fn missed(distance: Int) -> Section {
-  Section { distance, left: :edge_not_surveyed, right: :edge_not_surveyed, areas: none }
-}
-
-fn measured(distance: Int, cut: Int, fill: Int) -> Section {
-  areas = Earthwork { cut: Fraction.whole(cut), fill: Fraction.whole(fill) }
-  Section { ..missed(distance), areas }
-}
+import ./helpers { measured, missed }
 
 fn totals(road: [Section]) -> Text {
   volumes = total(stretches(road))
