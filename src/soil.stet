@@ -22,6 +22,9 @@ pub data Soil { kept: Integer, spare: Integer, short: Integer, unfit: Integer }
 // A stretch and its soil, which is unknown if the stretch has no volumes.
 pub data Lot { from: Millimeters, to: Millimeters, soil: Soil? }
 
+pub fn Lot.has_spare(self) -> Bool { @soil is some(known) and known.spare.sign() > 0 }
+pub fn Lot.is_short(self) -> Bool { @soil is some(known) and known.short.sign() > 0 }
+
 pub data Inventory { grains_per_mm3: Integer, lots: List<Lot> }
 
 pub fn inventory(road: [Section], shrink: Shrink) -> Inventory {
