@@ -23,6 +23,8 @@ pub fn measured(distance: Int, cut: Int, fill: Int) -> Section {
   Section { ..missed(distance), areas }
 }
 
+pub fn unfit(section: Section) -> Section { Section { ..section, is_unfit: true } }
+
 // A surplus is negative for a stretch that's short, and none for one that has no volumes.
 pub fn lot(from: Int, to: Int, surplus: Int?) -> Lot {
   grains = surplus else return Lot { from, to, soil: none }

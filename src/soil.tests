@@ -1,6 +1,4 @@
-import ./helpers { measured, missed }
-
-fn unfit(section: Section) -> Section { Section { ..section, is_unfit: true } }
+import ./helpers { measured, missed, unfit }
 
 // Returns each stretch's kept, spare, short and unfit soil, in cubic millimeters.
 fn soils(road: [Section], shrink: Shrink = 0) -> List<Text> {

@@ -1,0 +1,85 @@
+// Plans where a road's soil goes, and balances each stretch's account. Volumes are in grains.
+import big { Integer }
+import ./fraction { Fraction }
+import ./routes
+import ./search { Haul }
+import ./sections { Section }
+import ./soil { Inventory, Soil, Terms }
+
+pub data Balance {
+  kept: Integer,
+  sent: Integer,
+  received: Integer,
+  waste: Integer,
+  borrow: Integer,
+}
+
+// There's a balance for each of the inventory's lots, which is none if the lot has no volumes.
+pub data Plan { inventory: Inventory, balances: List<Balance?>, hauls: List<Haul> }
+
+pub fn plan(road: [Section], terms: Terms) -> Plan {
+  inventory = soil.inventory(road, terms.shrink)
+  hauls = search.propose(inventory.lots, terms.reach)
+  balances = List.filled_by(
+    inventory.lots.size,
+    at => inventory.lots[at].soil.map(own => balance(own, at, hauls)),
+  )
+  Plan { inventory, balances, hauls }
+}
+
+fn balance(own: Soil, at: Size, hauls: [Haul]) -> Balance {
+  sent = sum(hauls.filter(haul => haul.dug == at), haul => haul.volume)
+  received = sum(hauls.filter(haul => haul.placed == at), haul => haul.volume)
+  Balance {
+    kept: own.kept,
+    sent,
+    received,
+    waste: own.spare.sub(sent).add(own.unfit),
+    borrow: own.short.sub(received),
+  }
+}
+
+// Adds up the stretches that have volumes, and returns none if there are none.
+pub fn Plan.total(self) -> Balance? {
+  var total: Balance? = none
+  for row in @balances {
+    next = row else continue
+    total = if total is some(so_far) { so_far.add(next) } else { next }
+  }
+
+  total
+}
+
+fn Balance.add(self, other: Balance) -> Balance {
+  Balance {
+    kept: @kept.add(other.kept),
+    sent: @sent.add(other.sent),
+    received: @received.add(other.received),
+    waste: @waste.add(other.waste),
+    borrow: @borrow.add(other.borrow),
+  }
+}
+
+pub fn Plan.in_mm3(self, grains: Integer) -> Fraction {
+  Fraction(grains, @inventory.grains_per_mm3)
+}
+
+// Returns millimeters.
+pub fn Plan.distance(self, haul: Haul) -> Fraction { Fraction(@half_mm(haul), Integer.from_int(2)) }
+
+// Returns millimeters, weighted by volume, or none if there are no hauls.
+pub fn Plan.average_distance(self) -> Fraction? {
+  if @hauls.is_empty() { return none }
+  hauling = sum(@hauls, haul => haul.volume.mul(@half_mm(haul)))
+  Fraction(hauling, sum(@hauls, haul => haul.volume)).half()
+}
+
+fn Plan.half_mm(self, haul: Haul) -> Integer {
+  Integer.from_i128(routes.half_mm_between(@inventory.lots[haul.dug], @inventory.lots[haul.placed]))
+}
+
+fn sum(hauls: [Haul], term: fn(Haul) -> Integer) -> Integer {
+  var total = Integer.from_int(0)
+  for haul in hauls { total = total.add(term(haul)) }
+  total
+}
