@@ -1,17 +1,20 @@
-// cutfill [--exact] [FILE]
+// cutfill [--exact] [--haul] [FILE]
 //
 // Reads a job from the named file or standard input, and prints its stakes, areas and volumes.
+// With --haul, it also plans where the soil goes.
 import cli
 import io
 import system
 import ./job
 import ./report
 import ./sections { Section }
+import ./soil { Terms }
 
 // Finds where a road's side slopes meet the ground, and totals the digging and filling.
 data Options {
   file: cli.FileOrDash?,  // the job's templates and stations, or standard input if it's left out
   exact: Bool,            // print exact fractions of mm, mm2 and mm3, and round nothing
+  haul: Bool,             // also plan what to haul where, what to waste and what to borrow
 }
 
 Options is cli.Cli { file as "FILE" }
@@ -22,7 +25,7 @@ const exit_output_lost: u8 = 3
 
 fn main() -> u8 {
   // The report has every station that was read, and the exit code is the report's.
-  claim before print_report(reported, _) {
+  claim before print_report(reported, _, _) {
     any job.parse returned parsed {
       reported == parsed.stations.map(station => sections.measure(station))
     }
@@ -43,11 +46,11 @@ fn main() -> u8 {
 
   road = given.stations.map(station => sections.measure(station))
   notation: report.Notation = if options.exact { :exact } else { :rounded }
-  print_report(road, notation)
+  print_report(road, notation, if options.haul { given.terms } else { none })
 }
 
 // Returns the exit code.
-fn print_report(road: [Section], notation: report.Notation) -> u8 {
+fn print_report(road: [Section], notation: report.Notation, haul_terms: Terms?) -> u8 {
   spec is_staked = road.all(section => section.left is :staked(_) and section.right is :staked(_))
   claim result == 3 or result == if is_staked { 0 } else { 1 }
   claim io.with_stdout.calls.size == 1
@@ -61,7 +64,7 @@ fn print_report(road: [Section], notation: report.Notation) -> u8 {
   var exit_code: u8 = 0
   for miss in report.misses(road) { exit_code = complain(exit_missed, miss) }
 
-  io.with_stdout(add => add(report.tables(road, notation))) catch e {
+  io.with_stdout(add => add(report.tables(road, notation, haul_terms))) catch e {
     return complain(exit_output_lost, "the output is incomplete: {e}")
   }
 

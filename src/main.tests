@@ -188,3 +188,192 @@ test "a miss is still reported when the reader goes away" with scenarios {
       """
   })
 }
+
+// This road is 8 m wide, with 1:1 slopes and a station every 20 m, over level ground.
+fn haul_job(heights: [Int]) -> Text {
+  var text = "template t\nsurface 4000 0\ncut 1:1\nfill 1:1\n"
+  for at, height in heights {
+    text.add("station {at * 20000}\nroad 0 t\nground -20000 {height}\nground 20000 {height}\n")
+  }
+
+  text
+}
+
+// Checks that --haul adds these tables, and changes nothing else.
+fn expect_plan(input: Str, added: Str, options: Str = "", exit_code: u8 = 0) {
+  with_tool(() => {
+    plain = run_command(options, input: input)
+    expect plain.exit_code == exit_code
+    expect run_command("--haul {options}", input: input)
+      == CommandResult { ..plain, stdout: "{plain.stdout}\n{added}" }
+  })
+}
+
+test "--haul plans the example, with soil that shrinks" with scenarios {
+  input = "shrink 15\n" + example.utf8_lossy()
+  added = """
+    Balance (m3)
+     from     to    kept     sent  received   waste  borrow
+        0  20000  24.191  175.473     0.000  70.625   0.000
+    20000  40000  52.288    0.000   175.473   0.000   0.000
+    total         76.479  175.473   175.473  70.625   0.000
+
+    Hauls (m3)
+      dug  placed  distance   volume
+        0   20000     20000  175.473
+    total             20000  175.473
+
+    """
+  expect_plan(input, added)
+}
+
+test "--haul hauls as little as it can, and in order" with scenarios {
+  input = haul_job([2000, 0, 0, -1000, 0, 1000, 0, 0, -2000])
+  added = """
+    Balance (m3)
+      from      to   kept     sent  received  waste  borrow
+         0   20000  0.000  200.000     0.000  0.000   0.000
+     20000   40000  0.000    0.000     0.000  0.000   0.000
+     40000   60000  0.000    0.000    90.000  0.000   0.000
+     60000   80000  0.000    0.000    90.000  0.000   0.000
+     80000  100000  0.000   90.000     0.000  0.000   0.000
+    100000  120000  0.000   90.000     0.000  0.000   0.000
+    120000  140000  0.000    0.000     0.000  0.000   0.000
+    140000  160000  0.000    0.000   200.000  0.000   0.000
+     total          0.000  380.000   380.000  0.000   0.000
+
+    Hauls (m3)
+       dug  placed  distance   volume
+         0   40000     40000   90.000
+         0   60000     60000   90.000
+         0  140000    140000   20.000
+     80000  140000     60000   90.000
+    100000  140000     40000   90.000
+     total             54737  380.000
+
+    """
+  expect_plan(input, added)
+}
+
+test "--haul wastes and borrows what's out of reach" with scenarios {
+  input = "reach 60000\n" + haul_job([2000, 0, 0, -1000, 0, 1000, 0, 0, -2000])
+  added = """
+    Balance (m3)
+      from      to   kept     sent  received   waste  borrow
+         0   20000  0.000  180.000     0.000  20.000   0.000
+     20000   40000  0.000    0.000     0.000   0.000   0.000
+     40000   60000  0.000    0.000    90.000   0.000   0.000
+     60000   80000  0.000    0.000    90.000   0.000   0.000
+     80000  100000  0.000   90.000     0.000   0.000   0.000
+    100000  120000  0.000   90.000     0.000   0.000   0.000
+    120000  140000  0.000    0.000     0.000   0.000   0.000
+    140000  160000  0.000    0.000   180.000   0.000  20.000
+     total          0.000  360.000   360.000  20.000  20.000
+
+    Hauls (m3)
+       dug  placed  distance   volume
+         0   40000     40000   90.000
+         0   60000     60000   90.000
+     80000  140000     60000   90.000
+    100000  140000     40000   90.000
+     total             50000  360.000
+
+    """
+  expect_plan(input, added)
+}
+
+test "--haul wastes unfit soil, and borrows as late as it can" with scenarios {
+  input = haul_job([-2000, 0, 1000, 1000, 1000, 1000, 0, -2000])
+    .replace("station 40000", "station 40000\nunfit")
+    .replace("station 100000", "station 100000\nunfit")
+  added = """
+    Balance (m3)
+      from      to   kept     sent  received    waste  borrow
+         0   20000  0.000    0.000   200.000    0.000   0.000
+     20000   40000  0.000    0.000     0.000   90.000   0.000
+     40000   60000  0.000   90.000     0.000   90.000   0.000
+     60000   80000  0.000  180.000     0.000    0.000   0.000
+     80000  100000  0.000   90.000     0.000   90.000   0.000
+    100000  120000  0.000    0.000     0.000   90.000   0.000
+    120000  140000  0.000    0.000   160.000    0.000  40.000
+     total          0.000  360.000   360.000  360.000  40.000
+
+    Hauls (m3)
+      dug  placed  distance   volume
+    40000       0     40000   90.000
+    60000       0     60000  110.000
+    60000  120000     60000   70.000
+    80000  120000     40000   90.000
+    total             50000  360.000
+
+    """
+  expect_plan(input, added)
+}
+
+test "--haul plans each side of a missed station by itself" with scenarios {
+  input = haul_job([2000, 0, -1000, -1000, -2000, 0, 1000])
+    .replace("20000 -1000\nstation 80000", "4500 -1000\nstation 80000")
+  added = """
+    Balance (m3)
+      from      to   kept     sent  received    waste   borrow
+         0   20000  0.000   90.000     0.000  110.000    0.000
+     20000   40000  0.000    0.000    90.000    0.000    0.000
+     40000   60000      -        -         -        -        -
+     60000   80000      -        -         -        -        -
+     80000  100000  0.000    0.000    90.000    0.000  110.000
+    100000  120000  0.000   90.000     0.000    0.000    0.000
+     total          0.000  180.000   180.000  110.000  110.000  INCOMPLETE: leaves out 2 of 6 stretches
+
+    Hauls (m3)
+       dug  placed  distance   volume
+         0   20000     20000   90.000
+    100000   80000     20000   90.000
+     total             20000  180.000  INCOMPLETE: leaves out 2 of 6 stretches
+
+    """
+  expect_plan(input, added, exit_code: 1)
+}
+
+test "--exact rounds nothing in a plan" with scenarios {
+  input = "reach 20001\nshrink -10\n" + haul_job([-1000, 0, 1000]).replace("40000", "40001")
+  added = """
+    Balance (mm3)
+    from\tto\tkept\tsent\treceived\twaste\tborrow
+    0\t20000\t0\t0\t900000000000/11\t0\t0
+    20000\t40001\t0\t900000000000/11\t0\t90049500000/11\t0
+    total\t\t0\t900000000000/11\t900000000000/11\t90049500000/11\t0
+
+    Hauls (mm3)
+    dug\tplaced\tdistance\tvolume
+    20000\t0\t40001/2\t900000000000/11
+    total\t\t40001/2\t900000000000/11
+
+    """
+  expect_plan(input, added, "--exact")
+}
+
+test "half a millimeter past the reach is too far" with scenarios {
+  input = "reach 20000\n" + haul_job([-1000, 0, 1000]).replace("40000", "40001")
+  added = """
+    Balance (m3)
+     from     to   kept   sent  received   waste  borrow
+        0  20000  0.000  0.000     0.000   0.000  90.000
+    20000  40001  0.000  0.000     0.000  90.005   0.000
+    total         0.000  0.000     0.000  90.005  90.000
+
+    Hauls (m3)
+      dug  placed  distance  volume
+    total                 -   0.000
+
+    """
+  expect_plan(input, added)
+}
+
+test "a bad shrink is a mistake, with or without --haul" with scenarios {
+  options = each("", "--haul")
+  stderr = "cutfill: line 2: '100' isn't a whole percentage from -99 to 99\n"
+  with_tool(() => {
+    expect run_command(options, input: "reach 0\nshrink 100\n" + haul_job([1000, -1000]))
+      == CommandResult { exit_code: 2, stderr }
+  })
+}

@@ -1,8 +1,11 @@
-// Writes the tables of stakes, areas and volumes. This is the only place where numbers are rounded.
+// Writes the tables of stakes, areas, volumes and hauls. This is the only place where numbers are
+// rounded.
 import unicode
 import ./earthwork { Earthwork }
 import ./fraction { Fraction }
+import ./plans { Balance, Plan }
 import ./sections { Section }
+import ./soil { Terms }
 import ./stakes { Outcome, Work }
 import ./volumes
 
@@ -12,8 +15,19 @@ pub table Notation | unit: Str {
   exact            | "mm"
 }
 
-pub fn tables(road: [Section], notation: Notation) -> Text {
-  [stake_table(road, notation), area_table(road, notation), volume_table(road, notation)].join("\n")
+// The balance and the hauls are left out unless there are `haul_terms` to plan them by.
+pub fn tables(road: [Section], notation: Notation, haul_terms: Terms? = none) -> Text {
+  var parts: List<Text> = [
+    stake_table(road, notation),
+    area_table(road, notation),
+    volume_table(road, notation),
+  ]
+  if haul_terms is some(terms) {
+    plan = plans.plan(road, terms)
+    parts.append([balance_table(plan, notation), haul_table(plan, notation)])
+  }
+
+  parts.join("\n")
 }
 
 // Returns a line for each side that couldn't be staked.
@@ -95,16 +109,57 @@ fn volume_table(road: [Section], notation: Notation) -> Text {
   // If nothing was measured, a total of 0 would read as no work to do.
   unknown = stretches.count(stretch => stretch.volumes is none)
   total: Earthwork? = if unknown < stretches.size { volumes.total(stretches) } else { none }
-  var total_row = amounts_row(["total", ""], total, :volume, notation)
-  if stretches.is_empty() { total_row.push("a volume needs two stations") }
-  if unknown > 0 {
-    total_row.push(
-      "INCOMPLETE: leaves out {unknown} of {stretches.size.with_noun("stretch", "stretches")}"
-    )
+  rows.push(amounts_row(["total", ""], total, :volume, notation) + remark(unknown, stretches.size))
+  "Volumes ({notation.unit}3)\n" + layout(rows, [:right, :right, :right, :right], notation)
+}
+
+// Returns the cell that ends a total row, if it needs one.
+fn remark(unknown: Int, stretches: Int) -> List<Text> {
+  if stretches == 0 { return ["a volume needs two stations"] }
+  if unknown == 0 { return [] }
+  ["INCOMPLETE: leaves out {unknown} of {stretches.with_noun("stretch", "stretches")}"]
+}
+
+fn plan_remark(plan: Plan) -> List<Text> {
+  remark(plan.balances.count(balance => balance is none), plan.balances.size)
+}
+
+fn balance_table(plan: Plan, notation: Notation) -> Text {
+  var rows: List<List<Text>> = [["from", "to", "kept", "sent", "received", "waste", "borrow"]]
+  for at, lot in plan.inventory.lots {
+    rows.push(balance_row(["{lot.from}", "{lot.to}"], plan.balances[at], plan, notation))
   }
 
-  rows.push(total_row)
-  "Volumes ({notation.unit}3)\n" + layout(rows, [:right, :right, :right, :right], notation)
+  rows.push(balance_row(["total", ""], plan.total(), plan, notation) + plan_remark(plan))
+  "Balance ({notation.unit}3)\n" + layout(rows, [:right; 7], notation)
+}
+
+fn balance_row(
+  take labels: List<Text>,
+  balance: Balance?,
+  plan: Plan,
+  notation: Notation,
+) -> List<Text> {
+  known = balance else return labels + ["-", "-", "-", "-", "-"]
+  columns = [known.kept, known.sent, known.received, known.waste, known.borrow]
+  labels + columns.map(grains => figure(plan.in_mm3(grains), :volume, notation))
+}
+
+fn haul_table(plan: Plan, notation: Notation) -> Text {
+  var rows: List<List<Text>> = [["dug", "placed", "distance", "volume"]]
+  for haul in plan.hauls {
+    rows.push([
+      "{plan.inventory.lots[haul.dug].from}",
+      "{plan.inventory.lots[haul.placed].from}",
+      figure(plan.distance(haul), :length, notation),
+      figure(plan.in_mm3(haul.volume), :volume, notation),
+    ])
+  }
+
+  distance = plan.average_distance().map(average => figure(average, :length, notation))
+  volume = plan.total().map(total => figure(plan.in_mm3(total.sent), :volume, notation))
+  rows.push(["total", "", distance else "-", volume else "-"] + plan_remark(plan))
+  "Hauls ({notation.unit}3)\n" + layout(rows, [:right; 4], notation)
 }
 
 fn amounts_row(
