@@ -1,7 +1,7 @@
 // These tests run the real main on a simulated machine.
 import server/scenarios { CommandResult, run_command, start_command }
 import ./model
-import ./random_jobs { Scale, draw_job, job_text }
+import ./random_jobs { Scale, draw_haul_job, draw_job, job_text, terms_text }
 
 const example: [u8] = embed "../examples/widening.txt"
 
@@ -164,6 +164,7 @@ test "a damaged job is refused or measured, and never panics" (position: u16, ne
   given = job.parse(input) catch _ { return }
   road = given.stations.map(station => sections.measure(station))
   expect report.tables(road, :rounded).contains("total")
+  expect report.tables(road, :rounded, given.terms).contains("Hauls")
 }
 
 test "a reader that goes away ends the tool with 141" with scenarios {
@@ -375,5 +376,21 @@ test "a bad shrink is a mistake, with or without --haul" with scenarios {
   with_tool(() => {
     expect run_command(options, input: "reach 0\nshrink 100\n" + haul_job([1000, -1000]))
       == CommandResult { exit_code: 2, stderr }
+  })
+}
+
+test "a plan matches the model, and its lines change nothing without --haul" (
+  seed: u32,
+  scale: Scale,
+) with scenarios {
+  (sites, terms) = draw_haul_job(seed, scale)
+  with_tool(() => {
+    for options in ["", "--haul", "--haul --exact"] {
+      hauling: model.Hauling? = if options.contains("--haul") { terms } else { none }
+      model.Output { stdout, stderr, exit_code } =
+        model.run(sites, options.contains("--exact"), hauling)
+      expect run_command(options, input: terms_text(terms) + job_text(sites))
+        == CommandResult { exit_code, stdout, stderr }
+    }
   })
 }

@@ -1,14 +1,25 @@
 // A slow model of the spec, which calls none of the program's code. It has its own fractions, uses
-// no mirror, tries a slope against every segment, and takes areas from clipped polygons.
+// no mirror, tries a slope against every segment, and takes areas from clipped polygons. It plans
+// hauls as a minimum-cost flow over every pair of stretches, with a cost for each rule.
 import big { Integer }
 
 pub data Side { pieces: List<(Int, Int)>, cut: (Int, Int), fill: (Int, Int) }
-pub data Site { distance: Int, elevation: Int, left: Side, right: Side, ground: List<(Int, Int)> }
+
+pub data Site {
+  distance: Int,
+  elevation: Int,
+  left: Side,
+  right: Side,
+  ground: List<(Int, Int)>,
+  is_unfit: Bool = false,
+}
+
+pub data Hauling { shrink: Int, reach: Int? }
 
 pub data Output { stdout: Text, stderr: Text, exit_code: u8 }
 
 // Returns all that the command should print, to the byte, and how it should exit.
-pub fn run(sites: [Site], is_exact: Bool) -> Output {
+pub fn run(sites: [Site], is_exact: Bool, hauling: Hauling? = none) -> Output {
   var stake_rows: List<Row> = [["station", "side", "slope", "offset", "elevation"]]
   var area_rows: List<Row> = [["station", "cut", "fill"]]
   var areas = List<Amounts?>(), stderr = ""
@@ -30,9 +41,15 @@ pub fn run(sites: [Site], is_exact: Bool) -> Output {
   }
 
   unit = if is_exact { "mm" } else { "m" }
-  stdout = "Stakes (mm)\n{table_text(stake_rows, [0, 3, 4], is_exact)}\n"
+  var stdout = "Stakes (mm)\n{table_text(stake_rows, [0, 3, 4], is_exact)}\n"
     + "Areas ({unit}2)\n{table_text(area_rows, [0, 1, 2], is_exact)}\n"
     + "Volumes ({unit}3)\n{table_text(volume_rows(sites, areas, is_exact), [0, 1, 2, 3], is_exact)}"
+  if hauling is some(terms) {
+    (balances, hauls) = plan_rows(sites, areas, terms, is_exact)
+    stdout.add("\nBalance ({unit}3)\n{table_text(balances, [0, 1, 2, 3, 4, 5, 6], is_exact)}")
+    stdout.add("\nHauls ({unit}3)\n{table_text(hauls, [0, 1, 2, 3], is_exact)}")
+  }
+
   Output { stdout, stderr, exit_code: if stderr.is_empty() { 0 } else { 1 } }
 }
 
@@ -48,7 +65,7 @@ fn stake_cells(laid: Laid, is_exact: Bool) -> Row {
     :missed(slope, why) => [slope, "-", "-", why]
     :met(slope, outline) => {
       stake = outline[outline.size - 1]
-      [slope] + [stake.x.abs(), stake.y].map(mm => if is_exact { "{mm}" } else { "{mm.nearest()}" })
+      [slope] + [stake.x.abs(), stake.y].map(mm => length_cell(mm, is_exact))
     }
   }
 }
@@ -56,7 +73,15 @@ fn stake_cells(laid: Laid, is_exact: Bool) -> Row {
 // `dimensions` is 2 for areas, and 3 for volumes.
 fn amount_cells(amounts: Amounts?, dimensions: Int, is_exact: Bool) -> Row {
   known = amounts else return ["-", "-"]
-  [known.cut, known.fill].map(amount => {
+  cells([known.cut, known.fill], dimensions, is_exact)
+}
+
+fn length_cell(mm: Ratio, is_exact: Bool) -> Text {
+  if is_exact { "{mm}" } else { "{mm.nearest()}" }
+}
+
+fn cells(amounts: [Ratio], dimensions: Int, is_exact: Bool) -> Row {
+  amounts.map(amount => {
     if is_exact { return "{amount}" }
     var meters = amount
     for _ in 0..dimensions { meters = meters.over(whole(1000)) }
@@ -90,6 +115,173 @@ fn volume_rows(sites: [Site], areas: [Amounts?], is_exact: Bool) -> List<Row> {
   out_of = (sites.size - 1).with_noun("stretch", "stretches")
   if unknown > 0 { last.push("INCOMPLETE: leaves out {unknown} of {out_of}") }
   rows + [last]
+}
+
+data Account { cut: Ratio, usable: Ratio, need: Ratio }
+
+// `cost` is what a unit of soil on this route adds under each rule, in the order of their ranks.
+data Route { dug: Int, placed: Int, distance: Ratio, cost: List<Ratio>, volume: Ratio }
+
+// Returns the rows of the balance, and of the hauls.
+fn plan_rows(
+  sites: [Site],
+  areas: [Amounts?],
+  terms: Hauling,
+  is_exact: Bool,
+) -> (List<Row>, List<Row>) {
+  accounts = List.filled_by(sites.size - 1, at => account(sites, areas, at, terms.shrink))
+  var routes = open_routes(sites, accounts, terms.reach)
+  while improve(edit routes, accounts) {}
+  routes.retain(route => route.volume != whole(0))
+
+  var balances: List<Row> = [["from", "to", "kept", "sent", "received", "waste", "borrow"]]
+  var totals = List.filled(5, whole(0))
+  dashes: Row = ["-", "-", "-", "-", "-"]
+  for at, entry in accounts {
+    labels: Row = ["{sites[at].distance}", "{sites[at + 1].distance}"]
+    own = entry else {
+      balances.push(labels + dashes)
+      continue
+    }
+
+    kept = own.usable.min(own.need)
+    sent = volume_of(routes.filter(route => route.dug == at))
+    received = volume_of(routes.filter(route => route.placed == at))
+    columns = [
+      kept,
+      sent,
+      received,
+      own.cut.minus(kept).minus(sent),
+      own.need.minus(kept).minus(received),
+    ]
+    balances.push(labels + cells(columns, 3, is_exact))
+    for column, amount in columns { totals[column] = totals[column].plus(amount) }
+  }
+
+  var hauls: List<Row> = [["dug", "placed", "distance", "volume"]], work = whole(0)
+  for route in routes {
+    labels: Row = ["{sites[route.dug].distance}", "{sites[route.placed].distance}"]
+    hauls.push(
+      labels + [length_cell(route.distance, is_exact)] + cells([route.volume], 3, is_exact)
+    )
+    work = work.plus(route.volume.times(route.distance))
+  }
+
+  remark = copy volume_rows(sites, areas, is_exact)[sites.size][4..]
+  figures = if accounts.all(entry => entry is none) { dashes } else { cells(totals, 3, is_exact) }
+  average: Text = if routes.is_empty() {
+    "-"
+  } else {
+    length_cell(work.over(volume_of(routes)), is_exact)
+  }
+
+  total: Row = ["total", ""]
+  (balances + [total + figures + remark], hauls + [total + [average, figures[2]] + remark])
+}
+
+fn account(sites: [Site], areas: [Amounts?], at: Int, shrink: Int) -> Account? {
+  var cut = whole(0), usable = whole(0), fill = whole(0)
+  half = whole(sites[at + 1].distance).minus(whole(sites[at].distance)).over(whole(2))
+  for end in [at, at + 1] {
+    area = try areas[end]
+    cut = cut.plus(area.cut.times(half))
+    fill = fill.plus(area.fill.times(half))
+    if not sites[end].is_unfit { usable = usable.plus(area.cut.times(half)) }
+  }
+
+  Account { cut, usable, need: fill.times(whole(100)).over(whole(100 - shrink)) }
+}
+
+fn surplus(entry: Account?) -> Ratio { entry.map(own => own.usable.minus(own.need)) else whole(0) }
+
+fn open_routes(sites: [Site], accounts: [Account?], reach: Int?) -> List<Route> {
+  middles = List.filled_by(
+    accounts.size,
+    at => whole(sites[at].distance).plus(whole(sites[at + 1].distance)).over(whole(2)),
+  )
+  var routes = List<Route>()
+  for dug, from in accounts {
+    for placed, to in accounts {
+      if surplus(from).top.sign() <= 0 or surplus(to).top.sign() >= 0 { continue }
+      if accounts[min(dug, placed)..max(dug, placed)].has(none) { continue }
+      distance = middles[dug].minus(middles[placed]).abs()
+      if reach is some(limit) and distance.compare(whole(limit)) > 0 { continue }
+
+      var cost: List<Ratio> = [whole(-1), distance]
+      for at in 0..accounts.size {
+        cost.push(whole(if at == dug or at == placed { -1 } else { 0 }))
+      }
+
+      // Putting two hauls in order always lowers the sum of their distances' squares.
+      cost.push(distance.times(distance))
+      routes.push(Route { dug, placed, distance, cost, volume: whole(0) })
+    }
+  }
+
+  routes
+}
+
+// A chain has more soil hauled on its first route, less on its second, and so on by turns.
+data Chain { routes: List<Int>, cost: List<Ratio>, room: Ratio }
+
+// Hauls more along the cheapest chain from spare soil to a shortage, or returns false if it can't.
+fn improve(edit routes: List<Route>, accounts: [Account?]) -> Bool {
+  unused = List.filled_by(accounts.size, at => {
+    sent = volume_of(routes.filter(route => route.dug == at))
+    surplus(accounts[at]).minus(sent).plus(volume_of(routes.filter(route => route.placed == at)))
+  })
+
+  var cheapest = List<Chain?>.filled(accounts.size, none)
+  for at, room in unused {
+    if room.top.sign() <= 0 { continue }
+    cheapest[at] = Chain { routes: [], cost: List.filled(accounts.size + 3, whole(0)), room }
+  }
+
+  for _ in accounts {
+    for index, route in routes {
+      for (from, to, sign) in [(route.dug, route.placed, 1), (route.placed, route.dug, -1)] {
+        var chain = copy (cheapest[from] else continue)
+        if sign < 0 { chain.room = chain.room.min(route.volume) }
+        if chain.room == whole(0) { continue }
+        chain.routes.push(index)
+        for rule, cost in route.cost {
+          chain.cost[rule] = chain.cost[rule].plus(cost.times(whole(sign)))
+        }
+
+        if chain.beats(cheapest[to]) { cheapest[to] = chain }
+      }
+    }
+  }
+
+  var best: Chain? = none
+  for at, found in cheapest {
+    if unused[at].top.sign() < 0 and found is some(chain) and chain.beats(best) {
+      best = Chain { ..chain, room: chain.room.min(unused[at].abs()) }
+    }
+  }
+
+  chosen = best else return false
+  for step, index in chosen.routes {
+    edit volume = routes[index].volume
+    volume = if step % 2 == 0 { volume.plus(chosen.room) } else { volume.minus(chosen.room) }
+  }
+
+  true
+}
+
+fn Chain.beats(self, rival: Chain?) -> Bool {
+  other = rival else return true
+  for rule, cost in @cost {
+    if cost != other.cost[rule] { return cost.compare(other.cost[rule]) < 0 }
+  }
+
+  false
+}
+
+fn volume_of(routes: [Route]) -> Ratio {
+  var total = whole(0)
+  for route in routes { total = total.plus(route.volume) }
+  total
 }
 
 fn table_text(rows: [Row], number_columns: [Int], is_exact: Bool) -> Text {
@@ -202,6 +394,10 @@ fn Ratio.times(self, by: Ratio) -> Ratio { ratio(@top.mul(by.top), @bottom.mul(b
 fn Ratio.over(self, by: Ratio) -> Ratio { ratio(@top.mul(by.bottom), @bottom.mul(by.top)) }
 fn Ratio.abs(self) -> Ratio { Ratio { top: @top.abs(), bottom: @bottom } }
 fn Ratio.compare(self, other: Ratio) -> Int { @minus(other).top.sign() }
+
+fn Ratio.min(self, other: Ratio) -> Ratio {
+  if @compare(other) < 0 { self } else { other }
+}
 
 // Moves half a unit away from zero, and drops the fraction.
 fn Ratio.nearest(self) -> Integer {

@@ -1,6 +1,6 @@
 // Draws jobs at random, for comparing the program with the model.
 import random
-import ./model { Side, Site }
+import ./model { Hauling, Side, Site }
 
 pub table Scale | factor: Int {
   tiny          | 1
@@ -45,6 +45,45 @@ pub fn draw_job(seed: u32, size: Scale) -> List<Site> {
   sites
 }
 
+// A longer road with few misses. Half of the roads have level ground, evenly spaced stations and
+// one template, so that plans often tie.
+pub fn draw_haul_job(seed: u32, size: Scale) -> (List<Site>, Hauling) {
+  scale = size.factor
+  var rng = random.new(seed), sites = List<Site>(), distance = -5 * scale
+  is_even = rng.below(2) == 0
+  for _ in 0..draw(edit rng, 1, 10) {
+    distance += if is_even { 4 * scale } else { draw(edit rng, 1, 9 * scale) }
+    var site = draw_site(edit rng, distance, scale)
+    height = draw(edit rng, -2, 2) * scale
+    if is_even {
+      side = Side { pieces: [(scale, 0)], cut: (1, 1), fill: (1, 1) }
+      site = Site {
+        distance,
+        elevation: 0,
+        left: side,
+        right: side,
+        ground: [(0, height), (1, height)],
+      }
+    }
+
+    if rng.below(15) > 0 {
+      site.ground.insert(0, (-200 * scale, height))
+      site.ground.push((200 * scale, height))
+    }
+
+    site.is_unfit = rng.below(6) == 0
+    sites.push(site)
+  }
+
+  shrink = if rng.below(2) == 0 { 0 } else { draw(edit rng, -99, 99) }
+  reach: Int? = if rng.below(3) == 0 { none } else { draw(edit rng, 0, 20) * scale }
+  (sites, Hauling { shrink, reach })
+}
+
+pub fn terms_text(terms: Hauling) -> Text {
+  "shrink {terms.shrink}\n" + (terms.reach.map(limit => "reach {limit}\n") else "")
+}
+
 fn template_text(name: Str, side: Side) -> Text {
   var text = "template {name}\ncut {side.cut.0}:{side.cut.1}\nfill {side.fill.0}:{side.fill.1}\n"
   for at, (width, rise) in side.pieces {
@@ -60,6 +99,7 @@ pub fn job_text(sites: [Site]) -> Text {
   for at, site in sites {
     text.add(template_text("left{at}", site.left) + template_text("right{at}", site.right))
     text.add("station {site.distance}\nroad {site.elevation} left{at} right{at}\n")
+    if site.is_unfit { text.add("unfit\n") }
     for (offset, elevation) in site.ground { text.add("ground {offset} {elevation}\n") }
   }
 

@@ -1,6 +1,6 @@
 import ./job
-import ./model { Side, Site }
-import ./random_jobs { Scale, draw_job, job_text }
+import ./model { Hauling, Side, Site }
+import ./random_jobs { Scale, draw_haul_job, draw_job, job_text, terms_text }
 
 test "the exact and the rounded tables match the model" (seed: u32, scale: Scale) {
   sites = draw_job(seed, scale)
@@ -50,4 +50,36 @@ test "a figure just short of a tie isn't rounded twice" {
   expect figure(Fraction.whole(1).half().add(short), :length, :rounded) == "0"
   expect figure(Fraction.whole(500).add(short), :area, :rounded) == "0.000"
   expect figure(Fraction.whole(500_000).add(short), :volume, :rounded) == "0.000"
+}
+
+test "a plan matches the model on the longest road" {
+  far = Int.max_value()
+  side = Side { pieces: [(1, 0)], cut: (1, 1), fill: (1, 1) }
+  sites = [(-far, 3), (1 - far, 0), (0, 0), (1, -1), (2, 0), (far - 1, 0), (far, -2)].map(
+    ((distance, height)) => Site {
+      distance,
+      elevation: 0,
+      left: side,
+      right: side,
+      ground: [(-9, height), (9, height)],
+    }
+  )
+  terms = Hauling { shrink: each(-99, 0, 99), reach: each(none, far) }
+  given = job.parse(terms_text(terms) + job_text(sites))
+  road = given.stations.map(station => sections.measure(station))
+  expect tables(road, :exact, given.terms) == model.run(sites, true, terms).stdout
+}
+
+test "many of the drawn plans haul both ways, and many are cut short by the reach" {
+  var both_ways = 0, limited = 0
+  for seed in 0..100 {
+    (sites, terms) = draw_haul_job(u32(seed), :tiny)
+    given = job.parse(terms_text(terms) + job_text(sites))
+    road = given.stations.map(station => sections.measure(station))
+    hauls = plans.plan(road, given.terms).hauls
+    if 0 < hauls.count(haul => haul.dug < haul.placed) < hauls.size { both_ways += 1 }
+    if hauls != plans.plan(road, Terms { ..given.terms, reach: none }).hauls { limited += 1 }
+  }
+
+  expect both_ways >= 10 and limited >= 10
 }
