@@ -4,6 +4,7 @@ import ./earthwork { Earthwork }
 import ./fraction { Fraction }
 import ./geometry { Point }
 import ./ground { Ground }
+import ./hauls { Haul }
 import ./sections { Section }
 import ./soil { Lot, Soil }
 
@@ -36,4 +37,8 @@ pub fn lot(from: Int, to: Int, surplus: Int?) -> Lot {
 // Each stretch is 10 mm long.
 pub fn even_lots(surpluses: [Int?]) -> List<Lot> {
   List.filled_by(surpluses.size, at => lot(10 * at, 10 * at + 10, surpluses[at]))
+}
+
+pub fn haul(dug: Size, placed: Size, grains: Int) -> Haul {
+  Haul { dug, placed, volume: Integer.from_int(grains) }
 }

@@ -1,8 +1,8 @@
 // Plans where a road's soil goes, and balances each stretch's account. Volumes are in grains.
 import big { Integer }
 import ./fraction { Fraction }
+import ./hauls { Haul }
 import ./routes
-import ./search { Haul }
 import ./sections { Section }
 import ./soil { Inventory, Soil, Terms }
 
@@ -19,17 +19,17 @@ pub data Plan { inventory: Inventory, balances: List<Balance?>, hauls: List<Haul
 
 pub fn plan(road: [Section], terms: Terms) -> Plan {
   inventory = soil.inventory(road, terms.shrink)
-  hauls = search.propose(inventory.lots, terms.reach)
+  chosen = hauls.best(inventory.lots, terms.reach)
   balances = List.filled_by(
     inventory.lots.size,
-    at => inventory.lots[at].soil.map(own => balance(own, at, hauls)),
+    at => inventory.lots[at].soil.map(own => balance(own, at, chosen)),
   )
-  Plan { inventory, balances, hauls }
+  Plan { inventory, balances, hauls: chosen }
 }
 
-fn balance(own: Soil, at: Size, hauls: [Haul]) -> Balance {
-  sent = sum(hauls.filter(haul => haul.dug == at), haul => haul.volume)
-  received = sum(hauls.filter(haul => haul.placed == at), haul => haul.volume)
+fn balance(own: Soil, at: Size, chosen: [Haul]) -> Balance {
+  sent = hauls.sent_from(at, chosen)
+  received = hauls.received_by(at, chosen)
   Balance {
     kept: own.kept,
     sent,
@@ -70,16 +70,15 @@ pub fn Plan.distance(self, haul: Haul) -> Fraction { Fraction(@half_mm(haul), In
 // Returns millimeters, weighted by volume, or none if there are no hauls.
 pub fn Plan.average_distance(self) -> Fraction? {
   if @hauls.is_empty() { return none }
-  hauling = sum(@hauls, haul => haul.volume.mul(@half_mm(haul)))
-  Fraction(hauling, sum(@hauls, haul => haul.volume)).half()
+  var hauling = Integer.from_int(0), volume = Integer.from_int(0)
+  for haul in @hauls {
+    hauling = hauling.add(haul.volume.mul(@half_mm(haul)))
+    volume = volume.add(haul.volume)
+  }
+
+  Fraction(hauling, volume).half()
 }
 
 fn Plan.half_mm(self, haul: Haul) -> Integer {
   Integer.from_i128(routes.half_mm_between(@inventory.lots[haul.dug], @inventory.lots[haul.placed]))
-}
-
-fn sum(hauls: [Haul], term: fn(Haul) -> Integer) -> Integer {
-  var total = Integer.from_int(0)
-  for haul in hauls { total = total.add(term(haul)) }
-  total
 }

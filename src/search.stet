@@ -9,11 +9,9 @@
 // past a lot that still has soil to spare or is still short, and its hauls keep their order.
 import big { Integer }
 import ./geometry { Millimeters }
+import ./hauls { Haul }
 import ./routes
 import ./soil { Lot }
-
-// `dug` and `placed` are the indexes of two lots, and `volume` is in grains.
-pub data Haul { dug: Size, placed: Size, volume: Integer }
 
 pub fn propose(lots: [Lot], reach: Millimeters?) -> List<Haul> {
   pair_in_order(lots, traded_volumes(lots, reach))
@@ -112,16 +110,16 @@ fn Offers.move_along(edit self, half_mm: i128) {
 
 // The first soil that's sent goes to the first lot that receives any, and so on along the road.
 fn pair_in_order(lots: [Lot], take traded: List<Integer>) -> List<Haul> {
-  var hauls = List<Haul>(), placed: Size = 0
+  var pairs = List<Haul>(), placed: Size = 0
   for dug, lot in lots {
     while lot.has_spare() and traded[dug].sign() > 0 {
       while not lots[placed].is_short() or traded[placed].is_zero() { placed += 1 }
       volume = soil.lesser(traded[dug], traded[placed])
       traded[dug] = traded[dug].sub(volume)
       traded[placed] = traded[placed].sub(volume)
-      hauls.push(Haul { dug, placed, volume })
+      pairs.push(Haul { dug, placed, volume })
     }
   }
 
-  hauls
+  pairs
 }

@@ -22,6 +22,22 @@ pub data Soil { kept: Integer, spare: Integer, short: Integer, unfit: Integer }
 // A stretch and its soil, which is unknown if the stretch has no volumes.
 pub data Lot { from: Millimeters, to: Millimeters, soil: Soil? }
 
+pub spec fn Lot.spare(self) -> Int {
+  if @soil is some(known) { known.spare.value() } else { 0 }
+}
+
+pub spec fn Lot.short(self) -> Int {
+  if @soil is some(known) { known.short.value() } else { 0 }
+}
+
+// A lot with no volumes has nothing to trade.
+pub fn Lot.spare_and_short(self) -> (Integer, Integer) {
+  claim result.0.value() == @spare() and result.1.value() == @short()
+
+  known = @soil else return (Integer.from_int(0), Integer.from_int(0))
+  (known.spare, known.short)
+}
+
 pub fn Lot.has_spare(self) -> Bool { @soil is some(known) and known.spare.sign() > 0 }
 pub fn Lot.is_short(self) -> Bool { @soil is some(known) and known.short.sign() > 0 }
 

@@ -1,0 +1,93 @@
+// Decides on a road's hauls. The search that proposes them isn't proved, so they're checked here.
+import big { Integer }
+import ./geometry { Millimeters }
+import ./routes
+import ./search
+import ./soil { Lot }
+
+part hauls/rules
+
+// `dug` and `placed` are the indexes of two lots, and `volume` is in grains.
+pub data Haul { dug: Size, placed: Size, volume: Integer }
+
+pub fn best(lots: [Lot], reach: Millimeters?) -> List<Haul> {
+  claim is_allowed(result, 1, lots, reach)
+  claim is_listed_in_order(result)
+
+  hauls = search.propose(lots, reach)
+  if not obeys_limits(hauls, lots, reach) {
+    panic("the search only proposes hauls that are allowed")
+  }
+
+  if not keeps_order(hauls) { panic("the search pairs the lots in order") }
+  hauls
+}
+
+fn obeys_limits(hauls: [Haul], lots: [Lot], reach: Millimeters?) -> Bool {
+  claim if result { is_allowed(hauls, 1, lots, reach) }
+
+  if not hauls.all(haul => is_possible(haul, lots, reach)) { return false }
+  for at, lot in lots {
+    invariant every done in 0..at { is_within_means(hauls, 1, lots[done], done) }
+
+    (spare, short) = lot.spare_and_short()
+    if sent_from(at, hauls).compare(spare) > 0 { return false }
+    if received_by(at, hauls).compare(short) > 0 { return false }
+  }
+
+  true
+}
+
+fn is_possible(haul: Haul, lots: [Lot], reach: Millimeters?) -> Bool {
+  claim if result {
+    haul.volume.value() > 0 and is_route(lots, reach, haul.dug, haul.placed)
+  }
+
+  (first, last) = (min(haul.dug, haul.placed), max(haul.dug, haul.placed))
+  haul.volume.sign() > 0
+    and last < lots.size
+    and first < last < routes.end_of_reach(lots, reach, first)
+    and lots[haul.dug].has_spare()
+    and lots[haul.placed].is_short()
+}
+
+fn keeps_order(hauls: [Haul]) -> Bool {
+  claim if result { is_listed_in_order(hauls) }
+
+  for at in 1..hauls.size {
+    invariant every later in 0..min(at, hauls.size) {
+      every earlier in 0..later { comes_before(hauls[earlier], hauls[later]) }
+    }
+
+    (dug, placed) = (hauls[at].dug - hauls[at - 1].dug, hauls[at].placed - hauls[at - 1].placed)
+    if dug < 0 or placed < 0 or dug + placed == 0 { return false }
+  }
+
+  true
+}
+
+pub fn sent_from(lot: Size, hauls: [Haul]) -> Integer {
+  claim result.value() == sent(hauls, lot)
+
+  var total = Integer.from_int(0)
+  for at, haul in hauls {
+    invariant total.value() == sent(hauls[..at], lot)
+
+    if haul.dug == lot { total = total.add(haul.volume) }
+  }
+
+  total
+}
+
+pub fn received_by(lot: Size, hauls: [Haul]) -> Integer {
+  claim result.value() == received(hauls, lot)
+
+  var total = Integer.from_int(0)
+  for at, haul in hauls {
+    invariant total.value() == received(hauls[..at], lot)
+
+    if haul.placed == lot { total = total.add(haul.volume) }
+  }
+
+  total
+}
