@@ -1,6 +1,7 @@
 // Decides on a road's hauls. The search that proposes them isn't proved, so they're checked here.
 import big { Integer }
 import ./geometry { Millimeters }
+import ./prices { Goal }
 import ./routes
 import ./search
 import ./soil { Lot }
@@ -20,6 +21,17 @@ pub fn best(lots: [Lot], reach: Millimeters?) -> List<Haul> {
   }
 
   if not keeps_order(hauls) { panic("the search pairs the lots in order") }
+
+  for_borrow = prices.propose(:least_borrow, hauls, lots, reach)
+  if not certifies(:least_borrow, for_borrow, hauls, lots, reach) {
+    panic("the search finds the least borrow")
+  }
+
+  for_hauling = prices.propose(:least_hauling, hauls, lots, reach)
+  if not certifies(:least_hauling, for_hauling, hauls, lots, reach) {
+    panic("the search finds the least hauling")
+  }
+
   hauls
 }
 
@@ -64,6 +76,41 @@ fn keeps_order(hauls: [Haul]) -> Bool {
   }
 
   true
+}
+
+// Returns true if the prices show that no plan earns more toward the goal than these hauls do.
+fn certifies(goal: Goal, priced: [i128], hauls: [Haul], lots: [Lot], reach: Millimeters?) -> Bool {
+  require priced.size == lots.size
+
+  for first, a in lots {
+    for last in first + 1..routes.end_of_reach(lots, reach, first) {
+      b = lots[last]
+      is_match = (a.has_spare() and b.is_short()) or (b.has_spare() and a.is_short())
+      if is_match and prices.gain(goal, a, b) > priced[first] + priced[last] { return false }
+    }
+  }
+
+  priced.all(price => price >= 0) and total_earnings(goal, hauls, lots) == total_worth(priced, lots)
+}
+
+fn total_earnings(goal: Goal, hauls: [Haul], lots: [Lot]) -> Integer {
+  var total = Integer.from_int(0)
+  for haul in hauls {
+    gained = prices.gain(goal, lots[haul.dug], lots[haul.placed])
+    total = total.add(haul.volume.mul(Integer.from_i128(gained)))
+  }
+
+  total
+}
+
+fn total_worth(priced: [i128], lots: [Lot]) -> Integer {
+  var total = Integer.from_int(0)
+  for at, lot in lots {
+    (spare, short) = lot.spare_and_short()
+    total = total.add(Integer.from_i128(priced[at]).mul(spare.add(short)))
+  }
+
+  total
 }
 
 pub fn sent_from(lot: Size, hauls: [Haul]) -> Integer {
