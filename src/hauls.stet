@@ -6,14 +6,16 @@ import ./routes
 import ./search
 import ./soil { Lot }
 
-part hauls/rules
+part hauls/rules, hauls/lemmas
 
 // `dug` and `placed` are the indexes of two lots, and `volume` is in grains.
 pub data Haul { dug: Size, placed: Size, volume: Integer }
 
 pub fn best(lots: [Lot], reach: Millimeters?) -> List<Haul> {
+  proved require routes.is_in_order(lots)
   claim is_allowed(result, 1, lots, reach)
   claim is_listed_in_order(result)
+  claim is_unbeaten(result, lots, reach)
 
   hauls = search.propose(lots, reach)
   if not obeys_limits(hauls, lots, reach) {
@@ -30,6 +32,12 @@ pub fn best(lots: [Lot], reach: Millimeters?) -> List<Haul> {
   for_hauling = prices.propose(:least_hauling, hauls, lots, reach)
   if not certifies(:least_hauling, for_hauling, hauls, lots, reach) {
     panic("the search finds the least hauling")
+  }
+
+  prove every rival: List<Haul> {
+    every parts: Integer { not beats(rival, parts.value(), hauls, lots, reach) }
+  } by {
+    no_rival_is_better(for_borrow, for_hauling, hauls, rival, parts.value(), lots, reach)
   }
 
   hauls
@@ -81,9 +89,18 @@ fn keeps_order(hauls: [Haul]) -> Bool {
 // Returns true if the prices show that no plan earns more toward the goal than these hauls do.
 fn certifies(goal: Goal, priced: [i128], hauls: [Haul], lots: [Lot], reach: Millimeters?) -> Bool {
   require priced.size == lots.size
+  claim if result and routes.is_in_order(lots) { is_certified(goal, priced, hauls, lots, reach) }
 
   for first, a in lots {
+    invariant if routes.is_in_order(lots) {
+      every done in 0..first { covers_routes_from(done, goal, priced, lots, reach) }
+    }
+
     for last in first + 1..routes.end_of_reach(lots, reach, first) {
+      invariant every done in first + 1..last {
+        covers_pair(goal, priced[first] + priced[done], a, lots[done])
+      }
+
       b = lots[last]
       is_match = (a.has_spare() and b.is_short()) or (b.has_spare() and a.is_short())
       if is_match and prices.gain(goal, a, b) > priced[first] + priced[last] { return false }
@@ -94,8 +111,12 @@ fn certifies(goal: Goal, priced: [i128], hauls: [Haul], lots: [Lot], reach: Mill
 }
 
 fn total_earnings(goal: Goal, hauls: [Haul], lots: [Lot]) -> Integer {
+  claim result.value() == earnings(goal, hauls, lots)
+
   var total = Integer.from_int(0)
-  for haul in hauls {
+  for at, haul in hauls {
+    invariant total.value() == earnings(goal, hauls[..at], lots)
+
     gained = prices.gain(goal, lots[haul.dug], lots[haul.placed])
     total = total.add(haul.volume.mul(Integer.from_i128(gained)))
   }
@@ -104,8 +125,13 @@ fn total_earnings(goal: Goal, hauls: [Haul], lots: [Lot]) -> Integer {
 }
 
 fn total_worth(priced: [i128], lots: [Lot]) -> Integer {
+  require priced.size == lots.size
+  claim result.value() == worth(priced, lots, lots.size)
+
   var total = Integer.from_int(0)
   for at, lot in lots {
+    invariant total.value() == worth(priced, lots, at)
+
     (spare, short) = lot.spare_and_short()
     total = total.add(Integer.from_i128(priced[at]).mul(spare.add(short)))
   }

@@ -6,6 +6,12 @@ import ./soil { Lot }
 pub spec fn midpoint(lot: Lot) -> Int { lot.from + lot.to }
 pub spec fn distance(a: Lot, b: Lot) -> Int { (midpoint(a) - midpoint(b)).abs() }
 
+pub spec fn is_in_order(lots: [Lot]) -> Bool {
+  every last in 0..lots.size {
+    every first in 0..last { midpoint(lots[first]) < midpoint(lots[last]) }
+  }
+}
+
 pub spec fn can_trade(lots: [Lot], reach: Millimeters?, first: Int, last: Int) -> Bool {
   0 <= first < last < lots.size
     and every at in first..=last { lots[at].soil is not none }
@@ -24,6 +30,9 @@ pub fn end_of_reach(lots: [Lot], reach: Millimeters?, at: Size) -> Size {
   require at < lots.size
   claim at < result <= lots.size
   claim every other in at + 1..result { can_trade(lots, reach, at, other) }
+  claim if is_in_order(lots) {
+    every other in result..lots.size { not can_trade(lots, reach, at, other) }
+  }
 
   if lots[at].soil is none { return at + 1 }
   for other in at + 1..lots.size {

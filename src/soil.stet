@@ -6,6 +6,7 @@
 import big { Integer }
 import ./fraction { Fraction }
 import ./geometry { Millimeters }
+import ./routes
 import ./sections { Section }
 import ./volumes
 
@@ -44,7 +45,8 @@ pub fn Lot.is_short(self) -> Bool { @soil is some(known) and known.short.sign() 
 pub data Inventory { grains_per_mm3: Integer, lots: List<Lot> }
 
 pub fn inventory(road: [Section], shrink: Shrink) -> Inventory {
-  require road.size > 0
+  require road.size > 0, every at in 1..road.size { road[at - 1].distance < road[at].distance }
+  claim routes.is_in_order(result.lots)
 
   exact = List.filled_by(road.size - 1, at => amounts_between(road[at], road[at + 1], shrink))
   var fractions = List<Fraction>()

@@ -1,4 +1,4 @@
-// What it means for a plan to be allowed.
+// What it means for a plan to be allowed, and to be the best.
 part of hauls
 
 pub spec fn sent(hauls: [Haul], lot: Int) -> Int {
@@ -37,4 +37,39 @@ pub spec fn is_listed_in_order(hauls: [Haul]) -> Bool {
 
 spec fn comes_before(a: Haul, b: Haul) -> Bool {
   a.dug <= b.dug and a.placed <= b.placed and (a.dug < b.dug or a.placed < b.placed)
+}
+
+pub spec fn moved(hauls: [Haul]) -> Int { hauls.sum(haul => haul.volume.value()) }
+
+pub spec fn borrowed(hauls: [Haul], parts: Int, lots: [Lot]) -> Int {
+  parts * lots.sum(lot => lot.short()) - moved(hauls)
+}
+
+pub spec fn hauling(hauls: [Haul], lots: [Lot]) -> Int {
+  hauls.sum(haul => haul.volume.value() * distance_of(haul, lots))
+}
+
+pub spec fn distance_of(haul: Haul, lots: [Lot]) -> Int {
+  if max(haul.dug, haul.placed) >= lots.size { return 0 }
+  routes.distance(lots[haul.dug], lots[haul.placed])
+}
+
+// Whether the rival is allowed, and borrows less, or borrows the same with less hauling.
+pub spec fn beats(
+  rival: [Haul],
+  parts: Int,
+  hauls: [Haul],
+  lots: [Lot],
+  reach: Millimeters?,
+) -> Bool {
+  opaque
+  (theirs, ours) = (borrowed(rival, parts, lots), parts * borrowed(hauls, 1, lots))
+  is_allowed(rival, parts, lots, reach)
+    and (theirs < ours or (theirs == ours and hauling(rival, lots) < parts * hauling(hauls, lots)))
+}
+
+pub spec fn is_unbeaten(hauls: [Haul], lots: [Lot], reach: Millimeters?) -> Bool {
+  every rival: List<Haul> {
+    every parts: Integer { not beats(rival, parts.value(), hauls, lots, reach) }
+  }
 }
