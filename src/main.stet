@@ -31,6 +31,11 @@ fn main() -> u8 {
     }
   }
 
+  // Hauls are only ever planned by the job's own shrink and reach.
+  claim before print_report(_, _, haul_terms) {
+    haul_terms is none or any job.parse returned parsed { haul_terms == parsed.terms }
+  }
+
   claim every print_report returned exit_code { result == exit_code }
 
   // Only the command line, or a job that can't be read, keeps the report from being printed.

@@ -4,7 +4,7 @@ import ./fraction { Fraction }
 import ./hauls { Haul }
 import ./routes
 import ./sections { Section }
-import ./soil { Inventory, Soil, Terms }
+import ./soil { Inventory, Lot, Soil, Terms }
 
 pub data Balance {
   kept: Integer,
@@ -18,6 +18,15 @@ pub data Balance {
 pub data Plan { inventory: Inventory, balances: List<Balance?>, hauls: List<Haul> }
 
 pub fn plan(road: [Section], terms: Terms) -> Plan {
+  claim soil.describes(result.inventory, road, terms.shrink)
+  claim hauls.is_allowed(result.hauls, 1, result.inventory.lots, terms.reach)
+  claim hauls.is_unbeaten(result.hauls, result.inventory.lots, terms.reach)
+  claim hauls.is_listed_in_order(result.hauls)
+  claim result.balances.size == result.inventory.lots.size
+  claim every at, lot in result.inventory.lots {
+    accounts_for(result.balances[at], lot, at, result.hauls)
+  }
+
   inventory = soil.inventory(road, terms.shrink)
   chosen = hauls.best(inventory.lots, terms.reach)
   balances = List.filled_by(
@@ -25,6 +34,21 @@ pub fn plan(road: [Section], terms: Terms) -> Plan {
     at => inventory.lots[at].soil.map(own => balance(own, at, chosen)),
   )
   Plan { inventory, balances, hauls: chosen }
+}
+
+// No soil appears or vanishes, no volume is negative, and unfit soil never becomes fill.
+spec fn accounts_for(row: Balance?, lot: Lot, at: Int, chosen: [Haul]) -> Bool {
+  own = lot.soil else return row is none
+  known = row else return false
+  (kept, sent, received) = (known.kept.value(), known.sent.value(), known.received.value())
+  (waste, borrow) = (known.waste.value(), known.borrow.value())
+  kept == own.kept.value()
+    and kept + sent + waste == own.cut()
+    and kept + received + borrow == own.need()
+    and sent == hauls.sent(chosen, at)
+    and received == hauls.received(chosen, at)
+    and kept + sent <= own.usable()
+    and every volume in [kept, sent, received, waste, borrow] { volume >= 0 }
 }
 
 fn balance(own: Soil, at: Size, chosen: [Haul]) -> Balance {

@@ -6,9 +6,12 @@
 import big { Integer }
 import ./fraction { Fraction }
 import ./geometry { Millimeters }
+import ./rational { Rational }
 import ./routes
 import ./sections { Section }
 import ./volumes
+
+part soil/rules
 
 // The percentage that dug soil loses when it's packed. It's negative for rock, which swells.
 pub type Shrink = Int where -99 <= it <= 99
@@ -16,9 +19,13 @@ pub type Shrink = Int where -99 <= it <= 99
 // `reach` is the longest haul that's allowed, if there's a limit.
 pub data Terms { shrink: Shrink = 0, reach: Millimeters? = none }
 
-// A stretch's cut is kept + spare + unfit, and its need is kept + short.
+// What a stretch keeps of its own cut, can spare, is still short of, and can't use.
 pub data Soil { kept: Integer, spare: Integer, short: Integer, unfit: Integer }
   where kept.sign() >= 0 and spare.sign() >= 0 and short.sign() >= 0 and unfit.sign() >= 0
+
+pub spec fn Soil.usable(self) -> Int { @kept.value() + @spare.value() }
+pub spec fn Soil.cut(self) -> Int { @usable() + @unfit.value() }
+pub spec fn Soil.need(self) -> Int { @kept.value() + @short.value() }
 
 // A stretch and its soil, which is unknown if the stretch has no volumes.
 pub data Lot { from: Millimeters, to: Millimeters, soil: Soil? }
@@ -46,6 +53,7 @@ pub data Inventory { grains_per_mm3: Integer, lots: List<Lot> }
 
 pub fn inventory(road: [Section], shrink: Shrink) -> Inventory {
   require road.size > 0, every at in 1..road.size { road[at - 1].distance < road[at].distance }
+  claim describes(result, road, shrink)
   claim routes.is_in_order(result.lots)
 
   exact = List.filled_by(road.size - 1, at => amounts_between(road[at], road[at + 1], shrink))
@@ -68,6 +76,18 @@ pub fn inventory(road: [Section], shrink: Shrink) -> Inventory {
 data Amounts { cut: Fraction, usable: Fraction, need: Fraction }
 
 fn amounts_between(start: Section, end: Section, shrink: Shrink) -> Amounts? {
+  claim (result is none) == (start.areas is none or end.areas is none)
+  claim if result is some(found) {
+    are_amounts_between(
+      start,
+      end,
+      shrink,
+      found.cut.value(),
+      found.usable.value(),
+      found.need.value(),
+    )
+  }
+
   first = try start.areas
   second = try end.areas
   (from, to) = (start.distance, end.distance)
@@ -85,6 +105,12 @@ fn amounts_between(start: Section, end: Section, shrink: Shrink) -> Amounts? {
 }
 
 fn Amounts.in_grains(self, grains_per_mm3: Integer) -> Soil {
+  require grains_per_mm3.sign() > 0
+  claim rational.ratio(result.cut(), grains_per_mm3.value()) == @cut.value()
+  claim rational.ratio(result.usable(), grains_per_mm3.value()) == @usable.value()
+  claim rational.ratio(result.need(), grains_per_mm3.value()) == @need.value()
+  claim result.kept.value() == min(result.usable(), result.need())
+
   cut = @cut.numerator_over(grains_per_mm3)
   usable = @usable.numerator_over(grains_per_mm3)
   need = @need.numerator_over(grains_per_mm3)
