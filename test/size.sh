@@ -42,3 +42,34 @@ awk 'BEGIN {
 }' > wide
 "$PROGRAM" wide > out
 grep -qF ' 25000.250  25000.000' out
+
+# The long road's plan. Nothing limits a haul, so it can't both waste and borrow.
+"$PROGRAM" --haul long > out
+grep total out | awk 'NR == 2 { ok = $3 > 0 && $3 == $4 && $5 * $6 == 0 } END { exit !ok }'
+
+# 500 stations that leave a rough hill for a rough hollow, so that most hauls depend on most stations.
+awk 'BEGIN {
+  print "shrink 13\nreach 4000000"
+  print "template t\nsurface 4800 -120\nditch 1800 -450\nditch 600 0\ncut 1.5:1\nfill 3:1"
+  for (station = 0; station < 500; station++) {
+    print "station", station * 20000 + int(rand() * 9000)
+    print "road", station < 250 ? 99600 : 100700, "t"
+    for (point = -40; point <= 40; point++)
+      print "ground", point * 500 + int(rand() * 400), 99000 + int(rand() * 2000)
+  }
+}' > hill
+timeout 10 "$PROGRAM" --haul --exact hill > out
+[ "$(sed -n '/^Hauls/,$p' out | wc -l)" -gt 250 ]
+
+# Level sections 10 m apart: 1,000 with 10 m2 of cut, one with none, and 1,000 with 10 m2 of fill.
+# Each side has 999 stretches of 100 m3 and one of 50 m3, whose centroid is 5,002,498.7 mm out.
+awk 'BEGIN {
+  print "template t\nsurface 4000 0\ncut 2:1\nfill 2:1"
+  for (station = -1000; station <= 1000; station++) {
+    height = station < 0 ? 1000 : station == 0 ? 0 : -1000
+    print "station", station * 10000
+    print "road 0 t\nground -10000", height, "\nground 10000", height
+  }
+}' > step
+"$PROGRAM" --haul step > out
+tail -n 1 out | grep -qx ' *total  *10004997  99950.000'
