@@ -1,7 +1,7 @@
 # Road Cut and Fill
 
 Lays a road's cross section over surveyed ground, finds exactly where its side slopes meet the earth,
-and totals the digging (cut) and the filling.
+and totals the digging (cut) and the filling. It can also plan where the soil goes.
 
     stet build
     tmp/main examples/widening.txt
@@ -58,6 +58,48 @@ unnoticed: if what's left is a valid job, it's measured with no warning.
 
 To give each side its own template, name the left and then the right: `road 100200 ditched plain`.
 
+## Planning where the soil goes
+
+`--haul` plans what to truck where, what to dump (waste) and what to bring in (borrow). A job may have
+three more kinds of line for it. They change nothing without `--haul`, but mistakes in them still count.
+
+| Line | Where | Meaning |
+|-|-|-|
+| `shrink 15` | Before the first template | Dug soil loses this whole percentage when it's packed, from -99 (rock swells) to 99. It's 0 if it's left out. |
+| `reach 60000` | Before the first template | No haul is longer than this, which may be 0. There's no limit if it's left out. |
+| `unfit` | Among a station's lines | The station's cut can't be used as fill. |
+
+    (echo shrink 15; cat examples/widening.txt) | tmp/main --haul
+
+That prints two more tables after the volumes:
+
+    Balance (m3)
+     from     to    kept     sent  received   waste  borrow
+        0  20000  24.191  175.473     0.000  70.625   0.000
+    20000  40000  52.288    0.000   175.473   0.000   0.000
+    total         76.479  175.473   175.473  70.625   0.000
+
+    Hauls (m3)
+      dug  placed  distance   volume
+        0   20000     20000  175.473
+    total             20000  175.473
+
+These volumes are all soil as dug, so a stretch *needs* its fill times 100/(100 - shrink). Its *usable*
+cut is averaged as if unfit stations had none, and the rest is waste. A haul names each stretch by its
+first station, and its distance is the millimeters between their midpoints. The total distance is the
+average, weighted by volume. `--exact` applies to both tables.
+
+Nothing is hauled into, out of or across a stretch that has no volumes. Each of these rules outranks
+those after it:
+1. A stretch keeps as much of its usable cut as it needs. Only what's left can be sent, and only to
+   stretches that are short.
+2. The total borrow is as small as possible.
+3. So is the hauling, which is the sum of each haul's volume times its distance.
+4. Waste and borrow come as late as possible: the first stretch has the least it can, then the second,
+   and so on.
+5. Hauls keep their order: soil from an earlier stretch is never hauled to a place farther along the
+   road than soil from a later one.
+
 ## When a slope misses
 
 The ground is never extended past its last surveyed point. If a slope doesn't meet it by then, or the
@@ -94,6 +136,9 @@ Proved, for any ground and template, of each calculation that finishes:
 - **Nothing cancels.** If the road runs below ground anywhere in a strip, the section's exact cut is
   above zero, and it's never less than any one strip's. The total cut is never less than any one
   stretch's. The same goes for fill.
+- **Soil.** In a plan, each stretch's cut, usable cut and need are exactly as described above, and it
+  keeps the lesser of the last two. Its cut is exactly kept + sent + waste, its need is exactly kept +
+  received + borrow, and its hauls add up to its sent and received.
 - **Rounding.** A fraction rounds to the nearest whole number, and a tie goes away from zero.
 - **Warnings.** Before the tables are written, standard error is sent as many messages as sides missed.
 - **Exit codes.** The code is 2 if a job can't be read or is refused. Once it's measured, the code is
@@ -104,15 +149,28 @@ The proofs about figures start from the numbers that were read, and stop at the 
 these are only tested:
 - Reading the job, and which jobs are refused. Its stations and ground points are proved to be in order.
 - Within the report, passing the sections on to be averaged, and each stretch to the total.
+- That `--haul` asks for a plan, and that the report passes it the sections, the shrink and the reach.
+- That waste and borrow come as late as possible (rule 4), and a plan's totals and printed distances.
 - Writing the report: which figure goes in which cell, converting to meters, lowest terms, the
   `INCOMPLETE` mark, and the words on standard error.
 - The exit codes for a wrong command line and for a closed pipe.
 - That no input causes a crash or a hang.
 
 On random jobs, the command's rounded tables, exact tables, standard error and exit code are all
-compared, byte for byte, with an independent model's.
+compared, byte for byte, with an independent model's, with and without `--haul`. On tiny roads, the
+hauls are also compared with every possible plan in whole units.
 
 Checked on every run: no area or volume is negative, and the common factor that reduces a fraction
 divides both of its parts exactly. The proofs of the sums rely on that second check, since the library
 that finds the factor is only tested. If either check failed, the program would stop without printing
 any tables.
+
+The search for hauls isn't proved, so every plan is checked too, and one that failed would stop the
+program in the same way. That the search always passes is only tested. It's proved of any plan that
+does pass that:
+- No volume is negative, and a stretch keeps and sends no more than its usable cut.
+- No haul exceeds the reach, or touches or crosses a stretch that has no volumes.
+- Soil goes only from stretches that can spare it to stretches that are short (rule 1).
+- No allowed plan borrows less, or borrows the same with less hauling, whatever fractions it splits
+  the soil into (rules 2 and 3).
+- The hauls are sorted, name each pair of stretches once, and keep their order (rule 5).
