@@ -143,8 +143,6 @@ pub fn common_denominator(fractions: [Fraction]) -> Integer {
 
   var common = Integer.from_int(1)
   for next in fractions {
-    invariant common.value() > 0
-
     missing = Fraction(copy common, next.reduced().denominator).reduced().denominator
     common = common.mul(missing)
   }

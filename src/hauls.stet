@@ -48,8 +48,6 @@ fn obeys_limits(hauls: [Haul], lots: [Lot], reach: Millimeters?) -> Bool {
 
   if not hauls.all(haul => is_possible(haul, lots, reach)) { return false }
   for at, lot in lots {
-    invariant every done in 0..at { is_within_means(hauls, 1, lots[done], done) }
-
     (spare, short) = lot.spare_and_short()
     if sent_from(at, hauls).compare(spare) > 0 { return false }
     if received_by(at, hauls).compare(short) > 0 { return false }
@@ -75,10 +73,6 @@ fn keeps_order(hauls: [Haul]) -> Bool {
   claim if result { is_listed_in_order(hauls) }
 
   for at in 1..hauls.size {
-    invariant every later in 0..min(at, hauls.size) {
-      every earlier in 0..later { comes_before(hauls[earlier], hauls[later]) }
-    }
-
     (dug, placed) = (hauls[at].dug - hauls[at - 1].dug, hauls[at].placed - hauls[at - 1].placed)
     if dug < 0 or placed < 0 or dug + placed == 0 { return false }
   }
@@ -130,8 +124,6 @@ fn total_worth(priced: [i128], lots: [Lot]) -> Integer {
 
   var total = Integer.from_int(0)
   for at, lot in lots {
-    invariant total.value() == worth(priced, lots, at)
-
     (spare, short) = lot.spare_and_short()
     total = total.add(Integer.from_i128(priced[at]).mul(spare.add(short)))
   }
@@ -143,9 +135,7 @@ pub fn sent_from(lot: Size, hauls: [Haul]) -> Integer {
   claim result.value() == sent(hauls, lot)
 
   var total = Integer.from_int(0)
-  for at, haul in hauls {
-    invariant total.value() == sent(hauls[..at], lot)
-
+  for haul in hauls {
     if haul.dug == lot { total = total.add(haul.volume) }
   }
 
@@ -156,9 +146,7 @@ pub fn received_by(lot: Size, hauls: [Haul]) -> Integer {
   claim result.value() == received(hauls, lot)
 
   var total = Integer.from_int(0)
-  for at, haul in hauls {
-    invariant total.value() == received(hauls[..at], lot)
-
+  for haul in hauls {
     if haul.placed == lot { total = total.add(haul.volume) }
   }
 

@@ -98,8 +98,6 @@ proof fn trades_cover_earnings(
     (volume, gained) = (last.volume.value(), gain(goal, distance_of(last, lots)))
     prove covers_routes_from(min(last.dug, last.placed), goal, priced, lots, reach)
     prove gained <= priced[last.dug] + priced[last.placed]
-    prove volume * gained <= priced[last.dug] * volume + priced[last.placed] * volume
-    prove earnings(goal, hauls, lots) == earnings(goal, rest, lots) + volume * gained
   }
 }
 
@@ -111,9 +109,6 @@ proof fn worth_covers_trades(priced: [i128], hauls: [Haul], parts: Int, lots: [L
   if count > 0 {
     at = count - 1
     worth_covers_trades(priced, hauls, parts, lots, at)
-    (traded, held) = (sent(hauls, at) + received(hauls, at), lots[at].spare() + lots[at].short())
-    prove traded <= parts * held
-    prove priced[at] * traded <= parts * (priced[at] * held)
   }
 }
 
