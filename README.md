@@ -161,9 +161,9 @@ compared, byte for byte, with an independent model's, with and without `--haul`.
 hauls are also compared with every possible plan in whole units.
 
 Checked on every run: no area or volume is negative, and the common factor that reduces a fraction
-divides both of its parts exactly. The proofs of the sums rely on that second check, since the library
-that finds the factor is only tested. If either check failed, the program would stop without printing
-any tables.
+divides both of its parts exactly, as each volume's denominator does the common one that a plan uses.
+The proofs of the sums and the soil rely on those divisions being checked, since the library that finds
+common factors is only tested. If a check failed, the program would stop without printing any tables.
 
 The search for hauls isn't proved, so every plan is checked too, and one that failed would stop the
 program in the same way. That the search always passes is only tested. It's proved of any plan that
