@@ -1,7 +1,10 @@
 # Notes
 
 ## Open questions about the spec
-None.
+- Should a ditch be left out when its shoulder is in a cut? Where the ground falls away steeply, the
+  shoulder can be below ground while every piece of the ditch ends above it. Only the pieces' ends
+  count, so for now the ditch is left out, and the side digs from the shoulder (rule 2) with no ditch
+  to drain it.
 
 ## Rules that must always hold
 1. A stake stands exactly where its slope first meets the surveyed ground, going outward.
@@ -16,18 +19,21 @@ None.
 8. No haul exceeds the reach, or touches or crosses an unmeasured stretch, and unfit soil never
    becomes fill.
 9. No allowed plan borrows less, or borrows the same with less hauling.
+10. A side's ditch, which is all of its pieces after the last `surface`, is left out exactly when each
+    of them ends above the surveyed ground. Every other piece is always built.
+11. A ditch is built whole or not at all, and one that's left out counts in no area, volume or haul.
 
 ## Other rules that a user would notice
-- A side's edge is the outermost point that's built, past any ditch. So a ditch is built wherever its
-  template is used, even on a fill.
+- A side's edge is the outermost point that's built, so it's the shoulder if the ditch is left out.
+  If that shoulder is outside the survey, the side misses, even though its ditch's ends were surveyed.
 - An edge that's exactly on the ground is its own stake, and its slope is printed as `none`.
 - A slope that only touches the ground has met it, even at the last surveyed point.
-- Pieces are laid in the order written, and `surface` and `ditch` pieces are measured alike. A
-  template needs at least one `surface`, and has to come before the stations that use it.
+- Pieces are laid in the order written, and those that are built are measured alike, whatever their
+  kind. A template needs at least one `surface`, and has to come before the stations that use it.
 - A piece may have no width, as a curb's face does. The ground can't be upright, and a side slope can
   be neither upright nor flat.
-- Lengths, the reach among them, have to fit in 64 bits. A slope's two numbers may each have up to
-  nine decimal places, and may have an exponent, as in `1e3`.
+- Lengths have to fit in 64 bits, including the reach and the corners of a ditch that's left out. A
+  slope's two numbers may each have up to nine decimal places, and may have an exponent, as in `1e3`.
 - The template is the finished earth. Nothing is allowed for pavement, topsoil or the road's curves.
   Shrinkage and swell count only in the Balance and Hauls tables.
 - Figures are rounded to the nearest, with ties going away from zero.
