@@ -5,7 +5,7 @@ import ./ground { Ground }
 import ./sections { Station }
 import ./soil { Shrink, Terms }
 import ./stakes { Slope, Slopes }
-import ./templates { HalfRoad, Piece, Template }
+import ./templates { HalfRoad, Piece, PieceKind, Template }
 
 pub data Job { terms: Terms, stations: List<Station> }
 pub data Mistake { line: Int?, message: Text }
@@ -203,7 +203,8 @@ fn Line.piece(self) -> Piece {
     fail @mistake("a width is measured outward, so it can't be negative")
   }
 
-  Piece { width, rise: @millimeters(rise_word) }
+  kind: PieceKind = if @keyword is :ditch { :ditch } else { :surface }
+  Piece { kind, width, rise: @millimeters(rise_word) }
 }
 
 type RatioTerm = Decimal(9)

@@ -43,6 +43,17 @@ test "pieces are laid in the order written, whatever their kind" {
   expect station.left.corners[2..] == [point(3900, 640), point(4000, 647)]
 }
 
+fn ditch_after_adding(pieces: Str) -> List<Point> {
+  copy parse(sample.replace("fill 3:1", "fill 3:1\n{pieces}")).stations[0].left.ditch()
+}
+
+test "a side's ditch is all of its pieces after the last surface" {
+  expect ditch_after_adding("") == [point(3900, 640)]
+  expect ditch_after_adding("ditch 0 5") == [point(3900, 640), point(3900, 645)]
+  expect ditch_after_adding("surface 100 7\nditch 10 -1") == [point(4010, 646)]
+  expect ditch_after_adding("surface 0 0").is_empty()
+}
+
 test "a slope keeps all nine decimal places" {
   slope =
     parse(sample.replace("1.5:1", "999999999.999999999:0.000000001")).stations[0].left.slopes.cut

@@ -2,10 +2,13 @@ import ./helpers { profile }
 import ./stakes { Slope, Slopes }
 import ./templates { Piece, Template }
 
-// Digs at 1:1 and fills at 2:1.
+// The first piece is the surface, and the rest are a ditch. It digs at 1:1 and fills at 2:1.
 fn template(pieces: [(Int, Int)]) -> Template {
   Template {
-    pieces: pieces.map(((width, rise)) => Piece { width, rise }),
+    pieces: List.filled_by(pieces.size, at => {
+      (width, rise) = pieces[at]
+      Piece { kind: if at == 0 { :surface } else { :ditch }, width, rise }
+    }),
     slopes: Slopes { cut: Slope { run: 1, height: 1 }, fill: Slope { run: 2, height: 1 } },
   }
 }

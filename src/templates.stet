@@ -2,18 +2,28 @@
 import ./geometry { Millimeters, Point }
 import ./stakes { Slopes }
 
+pub type PieceKind = surface | ditch
+
 // A straight piece of the surface or of a ditch. One with no width is upright, like a curb's face.
-pub data Piece { width: Millimeters, rise: Millimeters } where width >= 0
+pub data Piece { kind: PieceKind, width: Millimeters, rise: Millimeters } where width >= 0
 pub data Template { pieces: List<Piece>, slopes: Slopes }
 
 // A template at a station's elevation. Its offsets are measured outward on either side.
-pub type HalfRoad { pub readonly corners: List<Point>, pub readonly slopes: Slopes }
+pub type HalfRoad {
+  pub readonly corners: List<Point>,
+  pub readonly shoulder_at: Size,  // The corner where the last surface piece ends.
+  pub readonly slopes: Slopes,
+}
+  claim @shoulder_at < @corners.size
   claim @corners.size > 0 and @corners[0].offset == 0
   claim every outer in 0..@corners.size {
     every inner in 0..outer { @corners[inner].offset <= @corners[outer].offset }
   }
 
 pub fn HalfRoad.edge(self) -> Point { @corners[@corners.size - 1] }
+
+// The outer end of each piece beyond the shoulder.
+pub fn HalfRoad.ditch(self) -> [Point] { @corners[@shoulder_at + 1..] }
 
 // Returns none if a corner would be too far away for Millimeters to hold.
 pub fn Template.lay(self, centerline_elevation: Millimeters) -> HalfRoad? {
@@ -55,7 +65,9 @@ pub fn Template.lay(self, centerline_elevation: Millimeters) -> HalfRoad? {
     corners.push(corner)
   }
 
-  HalfRoad { corners, slopes: @slopes }
+  last_surface =
+    @pieces.find_last_where(piece => piece.kind is :surface) else panic("a template has a surface")
+  HalfRoad { corners, shoulder_at: last_surface + 1, slopes: @slopes }
 }
 
 spec fn width_of(pieces: [Piece]) -> Int { pieces.sum(piece => piece.width) }
