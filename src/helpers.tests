@@ -5,8 +5,10 @@ import ./fraction { Fraction }
 import ./geometry { Point }
 import ./ground { Ground }
 import ./hauls { Haul }
-import ./sections { Section }
+import ./sections { Section, Side }
 import ./soil { Lot, Soil }
+import ./stakes { Slope, Slopes }
+import ./templates { HalfRoad, Piece, Template }
 
 pub fn point(offset: Int, elevation: Int) -> Point { Point { offset, elevation } }
 
@@ -15,8 +17,24 @@ pub fn profile(pairs: [(Int, Int)]) -> Ground {
     else panic("the test's ground runs from left to right")
 }
 
+// The first piece is the surface, and the rest are a ditch. It digs at 1:1 and fills at 2:1.
+pub fn template(pieces: [(Int, Int)]) -> Template {
+  Template {
+    pieces: List.filled_by(pieces.size, at => {
+      (width, rise) = pieces[at]
+      Piece { kind: if at == 0 { :surface } else { :ditch }, width, rise }
+    }),
+    slopes: Slopes { cut: Slope { run: 1, height: 1 }, fill: Slope { run: 2, height: 1 } },
+  }
+}
+
+pub fn half_road(pieces: [(Int, Int)]) -> HalfRoad {
+  template(pieces).lay(0) else panic("it's small")
+}
+
 pub fn missed(distance: Int) -> Section {
-  Section { distance, left: :edge_not_surveyed, right: :edge_not_surveyed, areas: none }
+  side = Side { outcome: :edge_not_surveyed, is_ditch_left_out: false }
+  Section { distance, left: side, right: side, areas: none }
 }
 
 pub fn measured(distance: Int, cut: Int, fill: Int) -> Section {

@@ -150,6 +150,11 @@ test "mistakes in a station" {
   expect with_line(10, "ground 0 0\nstation 0") == "11: stations have to increase, but 0 follows 0"
 }
 
+test "a ditch has to fit in 64 bits, even if it would be left out" {
+  expect with_line(3, "ditch 900 9223372036854775807")
+    == "8: 'lane' reaches too far for 64-bit millimeters"
+}
+
 test "lengths are whole millimeters" {
   word = each("1.5", "1,000", "9223372036854775808", "-9223372036854775808")
   expect with_line(9, "ground {word} 0")

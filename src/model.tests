@@ -3,7 +3,8 @@
 // hauls as a minimum-cost flow over every pair of stretches, with a cost for each rule.
 import big { Integer }
 
-pub data Side { pieces: List<(Int, Int)>, cut: (Int, Int), fill: (Int, Int) }
+// A piece is its keyword, its width and its rise.
+pub data Side { pieces: List<(Text, Int, Int)>, cut: (Int, Int), fill: (Int, Int) }
 
 pub data Site {
   distance: Int,
@@ -302,13 +303,18 @@ fn table_text(rows: [Row], number_columns: [Int], is_exact: Bool) -> Text {
 
 // `direction` is -1 on the left.
 fn lay(side: Side, direction: Int, elevation: Int, ground: [Spot]) -> Laid {
-  var edge = Spot { x: whole(0), y: whole(elevation) }
-  var outline: List<Spot> = [edge]
-  for (width, rise) in side.pieces {
-    edge = Spot { x: edge.x.plus(whole(direction * width)), y: edge.y.plus(whole(rise)) }
-    outline.push(edge)
+  var reached = Spot { x: whole(0), y: whole(elevation) }
+  var outline: List<Spot> = [reached], ditch = List<Spot>()
+  for (keyword, width, rise) in side.pieces {
+    reached = Spot { x: reached.x.plus(whole(direction * width)), y: reached.y.plus(whole(rise)) }
+    outline.push(reached)
+    if keyword == "ditch" { ditch.push(reached) } else { ditch.clear() }
   }
 
+  is_left_out = ditch.size > 0 and ditch.all(spot => is_in_the_air(spot, ground))
+  if is_left_out { outline.truncate(outline.size - ditch.size) }
+
+  edge = outline[outline.size - 1]
   (a, b) = segments(ground).first_where(((start, end)) => is_within(edge.x, start, end))
     else return :missed("-", "the edge is outside the surveyed ground")
   cover = height(a, b, edge.x).compare(edge.y)
@@ -329,6 +335,11 @@ fn lay(side: Side, direction: Int, elevation: Int, ground: [Spot]) -> Laid {
 
   stake = nearest else return :missed(name, "the slope misses the surveyed ground")
   :met(name, outline + [stake])
+}
+
+fn is_in_the_air(spot: Spot, ground: [Spot]) -> Bool {
+  segments(ground)
+    .any(((a, b)) => is_within(spot.x, a, b) and spot.y.compare(height(a, b, spot.x)) > 0)
 }
 
 fn enclosed(road: [Spot], ground: [Spot]) -> Amounts {

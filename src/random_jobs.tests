@@ -22,9 +22,12 @@ fn draw_site(edit rng: random.Rng, distance: Int, scale: Int) -> Site {
 }
 
 fn draw_side(edit rng: random.Rng, scale: Int) -> Side {
-  var pieces = List<(Int, Int)>()
-  for _ in 0..draw(edit rng, 1, 3) {
-    pieces.push((draw(edit rng, 0, 3 * scale), draw(edit rng, -scale, scale)))
+  var pieces = List<(Text, Int, Int)>()
+  count = draw(edit rng, 1, 4)
+  sure_surface = rng.below(count)
+  for at in 0..count {
+    keyword = if at == sure_surface or rng.below(5) == 0 { "surface" } else { "ditch" }
+    pieces.push((keyword, draw(edit rng, 0, 3 * scale), draw(edit rng, -scale, scale)))
   }
 
   cut = (draw(edit rng, 1, 3), draw(edit rng, 1, 3))
@@ -56,7 +59,7 @@ pub fn draw_haul_job(seed: u32, size: Scale) -> (List<Site>, Hauling) {
     var site = draw_site(edit rng, distance, scale)
     height = draw(edit rng, -2, 2) * scale
     if is_even {
-      side = Side { pieces: [(scale, 0)], cut: (1, 1), fill: (1, 1) }
+      side = Side { pieces: [("surface", scale, 0)], cut: (1, 1), fill: (1, 1) }
       site = Site {
         distance,
         elevation: 0,
@@ -86,11 +89,7 @@ pub fn terms_text(terms: Hauling) -> Text {
 
 fn template_text(name: Str, side: Side) -> Text {
   var text = "template {name}\ncut {side.cut.0}:{side.cut.1}\nfill {side.fill.0}:{side.fill.1}\n"
-  for at, (width, rise) in side.pieces {
-    keyword = if at == 0 { "surface" } else { "ditch" }
-    text.add("{keyword} {width} {rise}\n")
-  }
-
+  for (keyword, width, rise) in side.pieces { text.add("{keyword} {width} {rise}\n") }
   text
 }
 

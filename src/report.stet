@@ -32,19 +32,20 @@ pub fn tables(road: [Section], notation: Notation, haul_terms: Terms? = none) ->
 
 // Returns a line for each side that couldn't be staked.
 pub fn misses(road: [Section]) -> List<Text> {
-  claim result.is_empty()
-    == road.all(section => section.left is :staked(_) and section.right is :staked(_))
+  claim result.is_empty() == road.all(
+    section => section.left.outcome is :staked(_) and section.right.outcome is :staked(_)
+  )
   claim result.size
-    == road.count(section => section.left is not :staked(_))
-      + road.count(section => section.right is not :staked(_))
+    == road.count(section => section.left.outcome is not :staked(_))
+      + road.count(section => section.right.outcome is not :staked(_))
 
   var lines = List<Text>()
   for section in road {
-    if problem(section.left) is some(text) {
+    if problem(section.left.outcome) is some(text) {
       lines.push("station {section.distance}, left: {text}")
     }
 
-    if problem(section.right) is some(text) {
+    if problem(section.right.outcome) is some(text) {
       lines.push("station {section.distance}, right: {text}")
     }
   }
@@ -67,8 +68,8 @@ table slope_name(work: Work) -> Str {
 fn stake_table(road: [Section], notation: Notation) -> Text {
   var rows: List<List<Text>> = [["station", "side", "slope", "offset", "elevation"]]
   for section in road {
-    rows.push(stake_row(section.distance, "left", section.left, notation))
-    rows.push(stake_row(section.distance, "right", section.right, notation))
+    rows.push(stake_row(section.distance, "left", section.left.outcome, notation))
+    rows.push(stake_row(section.distance, "right", section.right.outcome, notation))
   }
 
   "Stakes (mm)\n" + layout(rows, [:right, :left, :left, :right, :right], notation)

@@ -11,7 +11,8 @@ test "the exact and the rounded tables match the model" (seed: u32, scale: Scale
 
 test "the tables match the model at the limits of every length" {
   far = Int.max_value()
-  side = Side { pieces: [(far / 2, far), (0, -far)], cut: (1, 9), fill: (1, 9) }
+  last = each("surface", "ditch")
+  side = Side { pieces: [("surface", far / 2, far), (last, 0, -far)], cut: (1, 9), fill: (1, 9) }
   sites = [-far, far].map(end => Site {
     distance: end,
     elevation: 0,
@@ -54,7 +55,7 @@ test "a figure just short of a tie isn't rounded twice" {
 
 test "a plan matches the model on the longest road" {
   far = Int.max_value()
-  side = Side { pieces: [(1, 0)], cut: (1, 1), fill: (1, 1) }
+  side = Side { pieces: [("surface", 1, 0)], cut: (1, 1), fill: (1, 1) }
   sites = [(-far, 3), (1 - far, 0), (0, 0), (1, -1), (2, 0), (far - 1, 0), (far, -2)].map(
     ((distance, height)) => Site {
       distance,

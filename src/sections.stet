@@ -1,5 +1,6 @@
 // Lays the road over the ground at one station.
 import ./areas
+import ./ditches
 import ./earthwork { Earthwork, Kind }
 import ./geometry { Millimeters }
 import ./ground { Ground }
@@ -18,25 +19,28 @@ pub data Station {
 }
 
 // On both sides, a stake's offset is measured outward from the centerline.
+pub data Side { outcome: Outcome, is_ditch_left_out: Bool }
+
 pub data Section {
   distance: Millimeters,
-  left: Outcome,
-  right: Outcome,
+  left: Side,
+  right: Side,
   areas: Earthwork?,
   is_unfit: Bool = false,
 }
 
 pub fn measure(station: Station) -> Section {
   claim result.distance == station.distance and result.is_unfit == station.is_unfit
-  claim is_correct_for(station.left, station.ground.mirrored(), result.left)
-  claim is_correct_for(station.right, station.ground, result.right)
+  claim is_correct_for(station.left, station.ground.mirrored(), result.left.outcome)
+  claim is_correct_for(station.right, station.ground, result.right.outcome)
 
   // A section that's open on either side is never given an area.
-  claim (result.areas is not none) == (result.left is :staked(_) and result.right is :staked(_))
+  claim (result.areas is not none)
+    == (result.left.outcome is :staked(_) and result.right.outcome is :staked(_))
 
   // Its cut and its fill are each those of both sides, from the centerline to the stake.
-  claim if result.left is :staked(left)
-      and result.right is :staked(right)
+  claim if result.left.outcome is :staked(left)
+      and result.right.outcome is :staked(right)
       and result.areas is some(found) {
     every kind: Kind {
       on_left =
@@ -47,15 +51,15 @@ pub fn measure(station: Station) -> Section {
   }
 
   // The strips that are added up run exactly from stake to stake, over surveyed ground alone.
-  claim if result.left is :staked(left) and result.right is :staked(right) {
+  claim if result.left.outcome is :staked(left) and result.right.outcome is :staked(right) {
     is_measured_to_stake(station.ground.mirrored(), station.left, left)
       and is_measured_to_stake(station.ground, station.right, right)
   }
 
   // In a mirror, the left side is a right side.
   left_ground = station.ground.mirrored()
-  left = stakes.find(left_ground, station.left.edge(), station.left.slopes)
-  right = stakes.find(station.ground, station.right.edge(), station.right.slopes)
+  (left_road, left) = build_side(left_ground, station.left)
+  (right_road, right) = build_side(station.ground, station.right)
 
   var section = Section {
     distance: station.distance,
@@ -65,16 +69,24 @@ pub fn measure(station: Station) -> Section {
     is_unfit: station.is_unfit,
   }
 
-  if left is :staked(left_stake) and right is :staked(right_stake) {
-    proof staked_side_is_surveyed(left_ground, station.left, left_stake)
-    proof staked_side_is_surveyed(station.ground, station.right, right_stake)
+  if left.outcome is :staked(left_stake) and right.outcome is :staked(right_stake) {
+    proof staked_side_is_surveyed(left_ground, left_road, left_stake)
+    proof staked_side_is_surveyed(station.ground, right_road, right_stake)
     section.areas = earthwork.total([
-      half_areas(left_ground, station.left, left_stake),
-      half_areas(station.ground, station.right, right_stake),
+      half_areas(left_ground, left_road, left_stake),
+      half_areas(station.ground, right_road, right_stake),
     ])
   }
 
   section
+}
+
+// Returns what's built of the template, and how that's staked.
+fn build_side(ground: Ground, laid: HalfRoad) -> (HalfRoad, Side) {
+  is_ditch_left_out = ditches.is_left_out(laid, ground)
+  built = if is_ditch_left_out { laid.without_ditch() } else { laid }
+  outcome = stakes.find(ground, built.edge(), built.slopes)
+  (built, Side { outcome, is_ditch_left_out })
 }
 
 fn half_areas(ground: Ground, half: HalfRoad, stake: Stake) -> Earthwork {
@@ -134,15 +146,15 @@ pub proof fn nothing_cancels(station: Station, kind: Kind) {
   spec left_earth = station.ground.mirrored().path()
   spec right_earth = station.ground.path()
   claim if measure(station) returns section
-      and section.left is :staked(left)
-      and section.right is :staked(right)
+      and section.left.outcome is :staked(left)
+      and section.right.outcome is :staked(right)
       and section.areas is some(found) {
     areas.accounts_for(found.amount(kind), kind, left_earth, road_path(station.left, left))
       and areas.accounts_for(found.amount(kind), kind, right_earth, road_path(station.right, right))
   }
 
   section = measure(station)
-  if section.left is :staked(left) and section.right is :staked(right) {
+  if section.left.outcome is :staked(left) and section.right.outcome is :staked(right) {
     (left_road, right_road) = (road_path(station.left, left), road_path(station.right, right))
     on_left = areas.enclosed(kind, left_earth, left_road)
     on_right = areas.enclosed(kind, right_earth, right_road)

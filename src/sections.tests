@@ -1,19 +1,4 @@
-import ./helpers { profile }
-import ./stakes { Slope, Slopes }
-import ./templates { Piece, Template }
-
-// The first piece is the surface, and the rest are a ditch. It digs at 1:1 and fills at 2:1.
-fn template(pieces: [(Int, Int)]) -> Template {
-  Template {
-    pieces: List.filled_by(pieces.size, at => {
-      (width, rise) = pieces[at]
-      Piece { kind: if at == 0 { :surface } else { :ditch }, width, rise }
-    }),
-    slopes: Slopes { cut: Slope { run: 1, height: 1 }, fill: Slope { run: 2, height: 1 } },
-  }
-}
-
-fn half_road(pieces: [(Int, Int)]) -> HalfRoad { template(pieces).lay(0) else panic("it's small") }
+import ./helpers { half_road, profile, template }
 
 fn describe(outcome: Outcome) -> Text {
   :staked(stake) = outcome else return "no stake"
@@ -29,7 +14,7 @@ fn summary(left: [(Int, Int)], right: [(Int, Int)], earth: [(Int, Int)]) -> Text
   })
 
   sizes = if section.areas is some(found) { "{found.cut} and {found.fill}" } else { "no areas" }
-  "{describe(section.left)}, {describe(section.right)}, {sizes}"
+  "{describe(section.left.outcome)}, {describe(section.right.outcome)}, {sizes}"
 }
 
 test "a road on a hillside digs on one side and fills on the other" {
@@ -40,6 +25,18 @@ test "a road on a hillside digs on one side and fills on the other" {
 test "a ditch can take the edge below ground, though the surface is above it" {
   expect summary([(10, 0), (3, -3)], [(10, 0)], [(-40, -1), (40, -1)])
     == "cut at 15, fill at 12, 4 and 43/2"
+}
+
+test "a side whose ditch is left out is measured as if it had none" {
+  expect summary([(10, 0), (3, -3)], [(10, 0)], [(-40, -4), (40, -4)])
+    == "fill at 18, fill at 18, 0 and 112"
+}
+
+test "without its ditch, a side digs, stops or misses by where its shoulder is" {
+  ditched = [(10, 0), (6, -1)]
+  expect summary(ditched, ditched, [(-16, -2), (-10, 0), (0, 0), (10, 2), (13, 2), (16, -2)])
+    == "on_ground at 10, cut at 12, 12 and 0"
+  expect summary(ditched, ditched, [(11, -2), (40, -2)]) == "no stake, no stake, no areas"
 }
 
 test "a miss on one side leaves the other's stake, but no areas" {

@@ -25,6 +25,10 @@ pub fn HalfRoad.edge(self) -> Point { @corners[@corners.size - 1] }
 // The outer end of each piece beyond the shoulder.
 pub fn HalfRoad.ditch(self) -> [Point] { @corners[@shoulder_at + 1..] }
 
+pub fn HalfRoad.without_ditch(self) -> HalfRoad {
+  HalfRoad { corners: @corners[..@shoulder_at + 1], shoulder_at: @shoulder_at, slopes: @slopes }
+}
+
 // Returns none if a corner would be too far away for Millimeters to hold.
 pub fn Template.lay(self, centerline_elevation: Millimeters) -> HalfRoad? {
   claim if result is some(half) {
