@@ -5,7 +5,7 @@ import ./fraction { Fraction }
 import ./geometry { Point }
 import ./ground { Ground }
 import ./hauls { Haul }
-import ./sections { Section, Side }
+import ./sections { Section, HalfSection }
 import ./soil { Lot, Soil }
 import ./stakes { Slope, Slopes }
 import ./templates { HalfRoad, Piece, Template }
@@ -33,7 +33,7 @@ pub fn half_road(pieces: [(Int, Int)]) -> HalfRoad {
 }
 
 pub fn missed(distance: Int) -> Section {
-  side = Side { outcome: :edge_not_surveyed, is_ditch_left_out: false }
+  side = HalfSection { outcome: :edge_not_surveyed, is_ditch_left_out: false }
   Section { distance, left: side, right: side, areas: none }
 }
 

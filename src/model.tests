@@ -36,7 +36,10 @@ pub fn run(sites: [Site], is_exact: Bool, hauling: Hauling? = none) -> Output {
     }
 
     var amounts: Amounts? = none
-    if left is :met(_, a) and right is :met(_, b) { amounts = enclosed(a.reversed() + b, ground) }
+    if left is :met(_, a, _) and right is :met(_, b, _) {
+      amounts = enclosed(a.reversed() + b, ground)
+    }
+
     area_rows.push(["{site.distance}"] + amount_cells(amounts, 2, is_exact))
     areas.push(amounts)
   }
@@ -59,14 +62,14 @@ data Amounts { cut: Ratio, fill: Ratio }
 type Row = List<Text>
 
 // An outline runs from the centerline to the stake.
-type Laid = met(slope: Text, outline: List<Spot>) | missed(slope: Text, why: Text)
+type Laid = met(slope: Text, outline: List<Spot>, remarks: Row) | missed(slope: Text, why: Text)
 
 fn stake_cells(laid: Laid, is_exact: Bool) -> Row {
   match laid {
     :missed(slope, why) => [slope, "-", "-", why]
-    :met(slope, outline) => {
+    :met(slope, outline, remarks) => {
       stake = outline[outline.size - 1]
-      [slope] + [stake.x.abs(), stake.y].map(mm => length_cell(mm, is_exact))
+      [slope] + [stake.x.abs(), stake.y].map(mm => length_cell(mm, is_exact)) + remarks
     }
   }
 }
@@ -311,14 +314,17 @@ fn lay(side: Side, direction: Int, elevation: Int, ground: [Spot]) -> Laid {
     if keyword == "ditch" { ditch.push(reached) } else { ditch.clear() }
   }
 
-  is_left_out = ditch.size > 0 and ditch.all(spot => is_in_the_air(spot, ground))
-  if is_left_out { outline.truncate(outline.size - ditch.size) }
+  var remarks: Row = []
+  if ditch.size > 0 and ditch.all(spot => is_in_the_air(spot, ground)) {
+    outline.truncate(outline.size - ditch.size)
+    remarks.push("ditch left out")
+  }
 
   edge = outline[outline.size - 1]
   (a, b) = segments(ground).first_where(((start, end)) => is_within(edge.x, start, end))
     else return :missed("-", "the edge is outside the surveyed ground")
   cover = height(a, b, edge.x).compare(edge.y)
-  if cover == 0 { return :met("none", outline) }
+  if cover == 0 { return :met("none", outline, remarks) }
 
   name = if cover > 0 { "cut" } else { "fill" }
   (run, climb) = if cover > 0 { side.cut } else { side.fill }
@@ -334,7 +340,7 @@ fn lay(side: Side, direction: Int, elevation: Int, ground: [Spot]) -> Laid {
   }
 
   stake = nearest else return :missed(name, "the slope misses the surveyed ground")
-  :met(name, outline + [stake])
+  :met(name, outline + [stake], remarks)
 }
 
 fn is_in_the_air(spot: Spot, ground: [Spot]) -> Bool {

@@ -4,7 +4,7 @@ import unicode
 import ./earthwork { Earthwork }
 import ./fraction { Fraction }
 import ./plans { Balance, Plan }
-import ./sections { Section }
+import ./sections { Section, HalfSection }
 import ./soil { Terms }
 import ./stakes { Outcome, Work }
 import ./volumes
@@ -68,16 +68,16 @@ table slope_name(work: Work) -> Str {
 fn stake_table(road: [Section], notation: Notation) -> Text {
   var rows: List<List<Text>> = [["station", "side", "slope", "offset", "elevation"]]
   for section in road {
-    rows.push(stake_row(section.distance, "left", section.left.outcome, notation))
-    rows.push(stake_row(section.distance, "right", section.right.outcome, notation))
+    rows.push(stake_row(section.distance, "left", section.left, notation))
+    rows.push(stake_row(section.distance, "right", section.right, notation))
   }
 
   "Stakes (mm)\n" + layout(rows, [:right, :left, :left, :right, :right], notation)
 }
 
-fn stake_row(distance: Int, side: Str, outcome: Outcome, notation: Notation) -> List<Text> {
-  var row: List<Text> = ["{distance}", side]
-  row.append(match outcome {
+fn stake_row(distance: Int, name: Str, side: HalfSection, notation: Notation) -> List<Text> {
+  var row: List<Text> = ["{distance}", name]
+  row.append(match side.outcome {
     :staked(stake) => [
       slope_name(stake.work),
       figure(stake.position.offset, :length, notation),
@@ -87,7 +87,12 @@ fn stake_row(distance: Int, side: Str, outcome: Outcome, notation: Notation) -> 
     :edge_not_surveyed => ["-", "-", "-"]
   })
 
-  if problem(outcome) is some(text) { row.push(text) }
+  if problem(side.outcome) is some(text) {
+    row.push(text)
+  } else if side.is_ditch_left_out {
+    row.push("ditch left out")
+  }
+
   row
 }
 

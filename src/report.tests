@@ -36,6 +36,7 @@ test "the drawn jobs have every outcome, and many have complete totals" {
     expect reports.count(text => text.contains(phrase)) >= 5
   }
 
+  expect reports.count(text => text.contains("ditch left out")) >= 25
   expect reports.count(text => not text.contains("- -")) >= 15
 }
 

@@ -19,12 +19,12 @@ pub data Station {
 }
 
 // On both sides, a stake's offset is measured outward from the centerline.
-pub data Side { outcome: Outcome, is_ditch_left_out: Bool }
+pub data HalfSection { outcome: Outcome, is_ditch_left_out: Bool }
 
 pub data Section {
   distance: Millimeters,
-  left: Side,
-  right: Side,
+  left: HalfSection,
+  right: HalfSection,
   areas: Earthwork?,
   is_unfit: Bool = false,
 }
@@ -82,11 +82,11 @@ pub fn measure(station: Station) -> Section {
 }
 
 // Returns what's built of the template, and how that's staked.
-fn build_side(ground: Ground, laid: HalfRoad) -> (HalfRoad, Side) {
+fn build_side(ground: Ground, laid: HalfRoad) -> (HalfRoad, HalfSection) {
   is_ditch_left_out = ditches.is_left_out(laid, ground)
   built = if is_ditch_left_out { laid.without_ditch() } else { laid }
   outcome = stakes.find(ground, built.edge(), built.slopes)
-  (built, Side { outcome, is_ditch_left_out })
+  (built, HalfSection { outcome, is_ditch_left_out })
 }
 
 fn half_areas(ground: Ground, half: HalfRoad, stake: Stake) -> Earthwork {
