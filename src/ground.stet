@@ -45,11 +45,8 @@ pub fn Ground.segment_at(self, offset: Int) -> Int? {
   }
 
   if offset < @points[0].offset { return none }
-  for segment in 0..@points.size - 1 {
-    if offset <= @points[segment + 1].offset { return segment }
-  }
-
-  none
+  segment = @points[1..].partition_point(end => end.offset < offset)
+  if segment < @points.size - 1 { segment } else { none }
 }
 
 // Returns the ground as it's seen from the other direction, with left and right swapped.

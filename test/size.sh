@@ -43,6 +43,17 @@ awk 'BEGIN {
 "$PROGRAM" wide > out
 grep -qF ' 25000.250  25000.000' out
 
+# A ditch of 300,000 pieces, each 1 m above its own segment of the ground. Without it, the road is
+# 8 m wide and has 10 m2 of fill.
+awk 'BEGIN {
+  print "template t\nsurface 4000 0\ncut 2:1\nfill 2:1"
+  for (piece = 0; piece < 300000; piece++) print "ditch 1000 0"
+  print "station 0\nroad 1000 t"
+  for (point = -300004; point <= 300004; point++) print "ground", point * 1000, 0
+}' > shelf
+timeout 10 "$PROGRAM" shelf > out
+grep -qx ' *0  0.000  10.000' out
+
 # The long road's plan. Nothing limits a haul, so it can't both waste and borrow.
 "$PROGRAM" --haul long > out
 grep total out | awk 'NR == 2 { ok = $3 > 0 && $3 == $4 && $5 * $6 == 0 } END { exit !ok }'
