@@ -1,15 +1,40 @@
 // Decides whether a side's ditch is built. This is written for the road's right side.
-import ./geometry { Line, Point }
+import ./geometry { Point }
 import ./ground { Ground }
+import ./stakes
 import ./templates { HalfRoad }
 
+// Whether there's a ditch, and each of its pieces ends where the ground would need filling.
+pub spec fn stands_above(half: HalfRoad, ground: Ground) -> Bool {
+  half.shoulder_at < half.corners.size - 1 and every at in half.shoulder_at + 1..half.corners.size {
+    stakes.is_needed(:fill, ground, half.corners[at])
+  }
+}
+
+pub spec fn as_built(half: HalfRoad, ground: Ground) -> HalfRoad {
+  // No surface is ever lost or moved, and no ditch is built in part.
+  claim result.corners == half.corners or result.corners == half.corners[..half.shoulder_at + 1]
+
+  if stands_above(half, ground) { half.without_ditch() } else { half }
+}
+
 pub fn is_left_out(half: HalfRoad, ground: Ground) -> Bool {
+  claim result == stands_above(half, ground)
+
+  // A ditch is never dropped if one of its ends has to be dug, or on a guess about unknown ground.
+  claim every end in half.corners[half.shoulder_at + 1..] {
+    if stakes.is_needed(:cut, ground, end) or not ground.covers(end.offset) { not result }
+  }
+
   ditch = half.ditch()
   not ditch.is_empty() and ditch.all(end => is_above(end, ground))
 }
 
 // A point outside the survey isn't above it.
 fn is_above(point: Point, ground: Ground) -> Bool {
+  claim result == stakes.is_needed(:fill, ground, point)
+  claim if stakes.is_needed(:cut, ground, point) { not result }
+
   under = ground.segment_at(point.offset) else return false
-  Line.between(ground.points[under], ground.points[under + 1]).clearance(point).sign() > 0
+  stakes.work_needed(ground.points[under], ground.points[under + 1], point) is :fill
 }

@@ -31,8 +31,15 @@ pub data Section {
 
 pub fn measure(station: Station) -> Section {
   claim result.distance == station.distance and result.is_unfit == station.is_unfit
-  claim is_correct_for(station.left, station.ground.mirrored(), result.left.outcome)
-  claim is_correct_for(station.right, station.ground, result.right.outcome)
+  claim result.left.is_ditch_left_out
+    == ditches.stands_above(station.left, station.ground.mirrored())
+  claim result.right.is_ditch_left_out == ditches.stands_above(station.right, station.ground)
+
+  // Stakes and areas come from what's built, and from nothing else in the template.
+  spec left_built = ditches.as_built(station.left, station.ground.mirrored())
+  spec right_built = ditches.as_built(station.right, station.ground)
+  claim is_correct_for(left_built, station.ground.mirrored(), result.left.outcome)
+  claim is_correct_for(right_built, station.ground, result.right.outcome)
 
   // A section that's open on either side is never given an area.
   claim (result.areas is not none)
@@ -43,17 +50,16 @@ pub fn measure(station: Station) -> Section {
       and result.right.outcome is :staked(right)
       and result.areas is some(found) {
     every kind: Kind {
-      on_left =
-        areas.enclosed(kind, station.ground.mirrored().path(), road_path(station.left, left))
-      on_right = areas.enclosed(kind, station.ground.path(), road_path(station.right, right))
+      on_left = areas.enclosed(kind, station.ground.mirrored().path(), road_path(left_built, left))
+      on_right = areas.enclosed(kind, station.ground.path(), road_path(right_built, right))
       found.amount(kind) == on_left.plus(on_right)
     }
   }
 
   // The strips that are added up run exactly from stake to stake, over surveyed ground alone.
   claim if result.left.outcome is :staked(left) and result.right.outcome is :staked(right) {
-    is_measured_to_stake(station.ground.mirrored(), station.left, left)
-      and is_measured_to_stake(station.ground, station.right, right)
+    is_measured_to_stake(station.ground.mirrored(), left_built, left)
+      and is_measured_to_stake(station.ground, right_built, right)
   }
 
   // In a mirror, the left side is a right side.
@@ -83,6 +89,10 @@ pub fn measure(station: Station) -> Section {
 
 // Returns what's built of the template, and how that's staked.
 fn build_side(ground: Ground, laid: HalfRoad) -> (HalfRoad, HalfSection) {
+  claim result.0 == ditches.as_built(laid, ground)
+  claim result.1.is_ditch_left_out == ditches.stands_above(laid, ground)
+  claim is_correct_for(result.0, ground, result.1.outcome)
+
   is_ditch_left_out = ditches.is_left_out(laid, ground)
   built = if is_ditch_left_out { laid.without_ditch() } else { laid }
   outcome = stakes.find(ground, built.edge(), built.slopes)
@@ -143,19 +153,21 @@ proof fn staked_side_is_surveyed(ground: Ground, half: HalfRoad, stake: Stake) {
 pub proof fn nothing_cancels(station: Station, kind: Kind) {
   require measure(station) returns _
 
+  spec left_built = ditches.as_built(station.left, station.ground.mirrored())
+  spec right_built = ditches.as_built(station.right, station.ground)
   spec left_earth = station.ground.mirrored().path()
   spec right_earth = station.ground.path()
   claim if measure(station) returns section
       and section.left.outcome is :staked(left)
       and section.right.outcome is :staked(right)
       and section.areas is some(found) {
-    areas.accounts_for(found.amount(kind), kind, left_earth, road_path(station.left, left))
-      and areas.accounts_for(found.amount(kind), kind, right_earth, road_path(station.right, right))
+    areas.accounts_for(found.amount(kind), kind, left_earth, road_path(left_built, left))
+      and areas.accounts_for(found.amount(kind), kind, right_earth, road_path(right_built, right))
   }
 
   section = measure(station)
   if section.left.outcome is :staked(left) and section.right.outcome is :staked(right) {
-    (left_road, right_road) = (road_path(station.left, left), road_path(station.right, right))
+    (left_road, right_road) = (road_path(left_built, left), road_path(right_built, right))
     on_left = areas.enclosed(kind, left_earth, left_road)
     on_right = areas.enclosed(kind, right_earth, right_road)
 

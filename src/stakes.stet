@@ -29,7 +29,7 @@ pub fn find(ground: Ground, edge: Point, slopes: Slopes) -> Outcome {
   :staked(Stake { work, position })
 }
 
-fn work_needed(left: Point, right: Point, edge: Point) -> Work {
+pub fn work_needed(left: Point, right: Point, edge: Point) -> Work {
   require left.offset < right.offset, left.offset <= edge.offset <= right.offset
   claim is_needed_between(result, left, right, edge)
 

@@ -26,6 +26,8 @@ pub fn HalfRoad.edge(self) -> Point { @corners[@corners.size - 1] }
 pub fn HalfRoad.ditch(self) -> [Point] { @corners[@shoulder_at + 1..] }
 
 pub fn HalfRoad.without_ditch(self) -> HalfRoad {
+  claim result.corners == @corners[..@shoulder_at + 1] and result.slopes == @slopes
+
   HalfRoad { corners: @corners[..@shoulder_at + 1], shoulder_at: @shoulder_at, slopes: @slopes }
 }
 
@@ -43,6 +45,13 @@ pub fn Template.lay(self, centerline_elevation: Millimeters) -> HalfRoad? {
       laid.offset == width_of(@pieces[..at])
         and laid.elevation == centerline_elevation + rise_of(@pieces[..at])
     }
+  }
+
+  // The shoulder ends a surface piece, and only ditch pieces come after it.
+  claim if result is some(half) {
+    half.shoulder_at > 0
+      and @pieces[half.shoulder_at - 1].kind is :surface
+      and every at in half.shoulder_at..@pieces.size { @pieces[at].kind is :ditch }
   }
 
   claim if result is none {

@@ -13,7 +13,7 @@ pub spec fn is_correct(outcome: Outcome, ground: Ground, edge: Point, slopes: Sl
 }
 
 // Whether the edge is within the survey, and lies below, above or on the ground as `work` says.
-spec fn is_needed(work: Work, ground: Ground, edge: Point) -> Bool {
+pub spec fn is_needed(work: Work, ground: Ground, edge: Point) -> Bool {
   any at in 0..ground.points.size - 1 {
     is_needed_between(work, ground.points[at], ground.points[at + 1], edge)
   }
