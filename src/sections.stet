@@ -176,6 +176,8 @@ pub proof fn nothing_cancels(station: Station, kind: Kind) {
     areas.enclosed_is_never_negative(kind, right_earth, right_road)
     rational.plus_covers_both(on_left, on_right)
     areas.no_work_is_lost(on_left.plus(on_right), kind, left_earth, left_road)
+
+    // The same sum covers the right side's strips too.
     areas.no_work_is_lost(on_left.plus(on_right), kind, right_earth, right_road)
   }
 }

@@ -69,7 +69,7 @@ proof fn work_reaches_an_end(shared: Strip, kind: Kind, offset: Rational) {
   // One line gives the thickness's sign at all three offsets.
   thickness_is_linear(shared, kind, shared.left())
   thickness_is_linear(shared, kind, offset)
-  thickness_is_linear(shared, kind, shared.right())
+  thickness_is_linear(shared, kind, shared.right())  // The work may reach either end.
   (a, b) = shared.coefficients(kind)
   rational.line_is_positive_at_an_end(a, b, shared.left(), offset, shared.right())
 }
