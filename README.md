@@ -47,7 +47,7 @@ unnoticed: if what's left is a valid job, it's measured with no warning.
     template ditched        # one side of the road, from the centerline outward
       surface 3600 -72      # a piece's width, and its rise (negative for a fall)
       ditch 1800 -450       # ditches are optional, and made of pieces too
-      ditch 600 0           # the end of the last piece is the side's edge
+      ditch 600 0           # the end of the last piece that's built is the side's edge
       cut 1.5:1             # run:height of the slope up, if the edge is below ground
       fill 3:1              # run:height of the slope down, if it's above
 
@@ -57,6 +57,24 @@ unnoticed: if what's left is a valid job, it's measured with no warning.
       ground 15000 100400
 
 To give each side its own template, name the left and then the right: `road 100200 ditched plain`.
+
+## When a ditch is left out
+
+On a fill, the crew runs the slope straight down from the *shoulder*, which is the end of the template's
+last `surface` piece. A side's *ditch* is all of the `ditch` pieces after that. One that comes before a
+`surface` piece is always built. For each side of each station:
+- If every piece of the ditch ends above the surveyed ground, the whole ditch is left out, and the
+  shoulder is the side's edge. Only the pieces' outer ends count, and they're compared exactly.
+- If any of them ends on the ground, below it or outside the survey, the whole ditch is built.
+
+Areas, volumes and hauls follow what's built. A staked side whose ditch was left out says so, with or
+without `--exact`. Here the example's `ditched` template is 2 m above flat ground:
+
+    station  side   slope  offset  elevation
+          0  left   fill    10440      98000  ditch left out
+          0  right  fill    10440      98000  ditch left out
+
+If the slope from the shoulder misses, that's reported like any other miss, with the miss's remark alone.
 
 ## Planning where the soil goes
 
@@ -120,6 +138,9 @@ the table. The station has no areas, the stretches next to it have no volumes, a
 Proved, for any ground and template, of each calculation that finishes:
 - **Stations.** Each station that was read is measured and passed to the report, once and in order.
 - **Corners.** A side starts on the centerline, and each corner is where the pieces before it end.
+- **Ditches.** The shoulder is the end of the last surface piece. A ditch is left out exactly when all
+  of its pieces end above the surveyed ground, and then all of it goes, and nothing else. The stakes and
+  areas below, and so the volumes and soil, are those of what's built.
 - **Slopes.** A side digs if its edge is below ground, and fills if it's above.
 - **Stakes.** A stake is exactly on its slope and on the surveyed ground, and the slope reaches no
   surveyed point before it. A side has no stake only if its edge is outside the survey, or its slope
@@ -152,7 +173,7 @@ these are only tested:
 - That `--haul` asks for a plan, and that the report passes it the sections, the shrink and the reach.
 - That waste and borrow come as late as possible (rule 4), and a plan's totals and printed distances.
 - Writing the report: which figure goes in which cell, converting to meters, lowest terms, the
-  `INCOMPLETE` mark, and the words on standard error.
+  `INCOMPLETE` and `ditch left out` remarks, and the words on standard error.
 - The exit codes for a wrong command line and for a closed pipe.
 - That no input causes a crash or a hang.
 
