@@ -137,14 +137,13 @@ the table. The station has no areas, the stretches next to it have no volumes, a
 
 Proved, for any ground and template, of each calculation that finishes:
 - **Stations.** Each station that was read is measured and passed to the report, once and in order.
-- **Corners.** A side starts on the centerline, and each corner is where the pieces before it end.
+- **Pieces.** A side starts on the centerline, and its template's pieces are laid end to end, in order.
 - **Ditches.** The shoulder is the end of the last surface piece. A ditch is left out exactly when all
-  of its pieces end above the surveyed ground, and then all of it goes, and nothing else. The stakes and
-  areas below, and so the volumes and soil, are those of what's built.
+  of its pieces end above the surveyed ground. It's left out whole, and every other piece is built.
+  Stakes, areas, volumes and soil come only from what's built.
 - **Slopes.** A side digs if its edge is below ground, and fills if it's above.
-- **Stakes.** A stake is exactly on its slope and on the surveyed ground, and the slope reaches no
-  surveyed point before it. A side has no stake only if its edge is outside the survey, or its slope
-  clears all of the ground beyond the edge.
+- **Stakes.** A stake is exactly where its slope first meets the surveyed ground, going outward. A side
+  has no stake only if its edge is outside the survey, or its slope never meets that ground.
 - **Misses.** A section has areas exactly when both sides are staked, and a stretch has volumes
   exactly when both of its ends have areas.
 - **Strips.** A section is divided into upright strips, in which road and ground are both straight.
@@ -158,22 +157,25 @@ Proved, for any ground and template, of each calculation that finishes:
   above zero, and it's never less than any one strip's. The total cut is never less than any one
   stretch's. The same goes for fill.
 - **Soil.** In a plan, each stretch's cut, usable cut and need are exactly as described above, and it
-  keeps the lesser of the last two. Its cut is exactly kept + sent + waste, its need is exactly kept +
-  received + borrow, and its hauls add up to its sent and received.
+  keeps as much of its usable cut as it needs. Its cut is exactly kept + sent + waste, its need is
+  exactly kept + received + borrow, and its hauls add up to what it sent and received.
 - **Rounding.** A fraction rounds to the nearest whole number, and a tie goes away from zero.
-- **Warnings.** Before the tables are written, standard error is sent as many messages as sides missed.
+- **Warnings.** Before the tables are written, standard error gets as many warnings as there are misses.
 - **Exit codes.** The code is 2 if a job can't be read or is refused. Once it's measured, the code is
   3 if writing the tables fails. Otherwise it's 0 if every side was staked, and 1 if not. A closed pipe
   ends the tool before it can choose a code.
 
 The proofs about figures start from the numbers that were read, and stop at the exact answers. So
 these are only tested:
-- Reading the job, and which jobs are refused. Its stations and ground points are proved to be in order.
+- Reading the job, and which jobs are refused. That includes telling `ditch` from `surface`, giving each
+  side its template and elevation, and reading `shrink`, `reach` and `unfit`. The stations and ground
+  points that come out are proved to be in order.
 - Within the report, passing the sections on to be averaged, and each stretch to the total.
 - That `--haul` asks for a plan, and that the report passes it the sections, the shrink and the reach.
 - That waste and borrow come as late as possible (rule 4), and a plan's totals and printed distances.
-- Writing the report: which figure goes in which cell, converting to meters, lowest terms, the
-  `INCOMPLETE` and `ditch left out` remarks, and the words on standard error.
+- Writing the report: which figure goes in which cell, converting to meters with three decimals, putting
+  fractions in lowest terms, remarks such as `INCOMPLETE` and `ditch left out`, and what each warning
+  says, including its station and side.
 - The exit codes for a wrong command line and for a closed pipe.
 - That no input causes a crash or a hang.
 
@@ -181,10 +183,10 @@ On random jobs, the command's rounded tables, exact tables, standard error and e
 compared, byte for byte, with an independent model's, with and without `--haul`. On tiny roads, the
 hauls are also compared with every possible plan in whole units.
 
-Checked on every run: no area or volume is negative, and the common factor that reduces a fraction
-divides both of its parts exactly, as each volume's denominator does the common one that a plan uses.
-The proofs of the sums and the soil rely on those divisions being checked, since the library that finds
-common factors is only tested. If a check failed, the program would stop without printing any tables.
+Checked on every run: no area or volume is negative, and no remainder is lost when a fraction is reduced,
+or when a plan's volumes are put over one denominator. The proofs of the sums and the soil rely on that
+check of remainders, since the library that finds common factors is only tested. If a check failed, the
+program would stop without printing any tables.
 
 The search for hauls isn't proved, so every plan is checked too, and one that failed would stop the
 program in the same way. That the search always passes is only tested. It's proved of any plan that
