@@ -40,3 +40,43 @@ These follow README.md, but could hurt a user. Each exits with 0, with nothing o
 5. **Is `--haul --exact` needed on very large jobs?** With a different template at each station and
    ground that's rough by 1 m, 2,000 stations of 401 points took 164 s and 1.6 GB, and printed 245 MB of
    fractions. They took 5.5 s without `--exact`, and 500 such stations took 5.6 s with it.
+
+## 2027-01-07, at 025e7b8
+
+**No bug found.** This is a second look at the same code.
+
+### What was tried
+- About 19,000 roads of 20 to 400 stations, many with repeating or mirrored ground so that plans tie.
+  Spacing varied by up to 1,000 times, and each reach was within 1 mm of a haul's distance. A separate
+  exact check found that every plan obeyed rules 1 and 5, and that none could be bettered by rule 2, 3 or 4.
+- About 31,000 jobs made of awkward numbers: near powers of two and ten, Fibonacci numbers, and slopes
+  with nine decimal places. Each matched an exact model, and kept its totals when the road was surveyed
+  from its other end, on another datum.
+- Each rounded figure of both sets against its exact one, including ties and elevations just below zero.
+  Every fraction was in lowest terms. So were those of 12 rough roads, up to 28,000 characters long.
+- Odd file names, named pipes, a terminal, input that stalls or comes a byte at a time, signals during
+  reading, a limit on file size, and 60,000 warnings to a stalled or non-blocking pipe. Nothing was lost
+  without a failing exit code.
+- Stations written as `20+000`, `20,000`, `20.000`, `2e4` or `20000mm`. Each is refused, with its line.
+- Dense surveys. The slowest was `--haul` on 10,000 rough stations of 241 points, at 30 s. On 500 stations
+  of 3,001 points, it took 8 s.
+
+### For the owner to decide
+These follow README.md, but could hurt a user. The five questions above are still open.
+
+6. **Should the report say which stations are unfit?** An `unfit` line that's written just above a
+   `station` line, like a heading, marks the station before it. In the example, put it above
+   `station 20000`, and run `--haul`. The plan uses that station's cut as fill, wastes station 0's, and
+   borrows 109.584 m3. With it one line lower, nothing is borrowed. Both exit with 0, and neither report
+   has the word `unfit`.
+7. **Should an incomplete plan say that its waste and borrow may be too high?** Take five
+   `road 100000 plain` stations 20 m apart, on ground from -15000 to 15000 that's level at 101000, 101000,
+   100000, 99000 and 99000. The plan wastes 26.352 m3 and borrows nothing. End the middle station's
+   survey at 4000, and it wastes 239.424 and borrows 228.672, since nothing is hauled across the gap.
+   The miss is reported, but `INCOMPLETE: leaves out 2 of 4 stretches` reads as if the true totals could
+   only be larger, so a crew might order that soil.
+8. **Should a fill need ground surveyed under a ditch that won't be dug?** Take `road 100000 ditched`, on
+   ground that's level at 99200 from -7000 to 7000. Both sides miss, with `the edge is outside the
+   surveyed ground`, although the slope from the shoulder meets that ground at 6840. Survey out to 7200,
+   and both are staked at 6840, with the ditch left out. The ticket asks for this, but it can send a
+   crew back to survey ground beyond the stake.
