@@ -630,3 +630,54 @@ test "--haul moves no soil for a ditch that's left out" with scenarios {
     expect run_command("--haul", input: input) == CommandResult { stdout }
   })
 }
+
+const plain_template = "template plain\nsurface 3600 -72\nsurface 1200 -48\ncut 1.5:1\nfill 3:1\n"
+
+// This road has a station every 20 m, over level ground. One's survey stops short of the road's
+// edge.
+fn job_with_miss(heights: [Int], missed_at: Int) -> Text {
+  var text: Text = plain_template
+  for at, height in heights {
+    end = if at == missed_at { 4000 } else { 15000 }
+    text.add("station {at * 20000}\nroad 100000 plain\n")
+    text.add("ground -15000 {height}\nground {end} {height}\n")
+  }
+
+  text
+}
+
+const hill_and_hollow = [101000, 101000, 100000, 99000, 99000]
+
+test "an incomplete plan warns that its waste and borrow may be too high" with scenarios {
+  // With its whole survey, this road borrows nothing.
+  added = """
+    Balance (m3)
+     from     to   kept   sent  received    waste   borrow
+        0  20000  0.000  0.000     0.000  239.424    0.000
+    20000  40000      -      -         -        -        -
+    40000  60000      -      -         -        -        -
+    60000  80000  0.000  0.000     0.000    0.000  228.672
+    total         0.000  0.000     0.000  239.424  228.672  INCOMPLETE: leaves out 2 of 4 stretches; waste and borrow may be too high or too low
+
+    Hauls (m3)
+      dug  placed  distance  volume
+    total                 -   0.000  INCOMPLETE: leaves out 2 of 4 stretches
+
+    """
+  expect_plan(job_with_miss(hill_and_hollow, 2), added, exit_code: 1)
+}
+
+test "a total of dashes has no waste or borrow to warn of" with scenarios {
+  added = """
+    Balance (m3)
+     from     to  kept  sent  received  waste  borrow
+        0  20000     -     -         -      -       -
+    total            -     -         -      -       -  INCOMPLETE: leaves out 1 of 1 stretch
+
+    Hauls (m3)
+      dug  placed  distance  volume
+    total                 -       -  INCOMPLETE: leaves out 1 of 1 stretch
+
+    """
+  expect_plan(job_with_miss([101000, 101000], 0), added, exit_code: 1)
+}
