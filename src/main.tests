@@ -323,7 +323,7 @@ test "--haul plans each side of a missed station by itself" with scenarios {
      60000   80000      -        -         -        -        -
      80000  100000  0.000    0.000    90.000    0.000  110.000
     100000  120000  0.000   90.000     0.000    0.000    0.000
-     total          0.000  180.000   180.000  110.000  110.000  INCOMPLETE: leaves out 2 of 6 stretches
+     total          0.000  180.000   180.000  110.000  110.000  INCOMPLETE: leaves out 2 of 6 stretches; waste and borrow may be too high or too low
 
     Hauls (m3)
        dug  placed  distance   volume

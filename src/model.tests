@@ -179,8 +179,11 @@ fn plan_rows(
     length_cell(work.over(volume_of(routes)), is_exact)
   }
 
+  warning = if figures == dashes { "" } else { "; waste and borrow may be too high or too low" }
   total: Row = ["total", ""]
-  (balances + [total + figures + remark], hauls + [total + [average, figures[2]] + remark])
+  balances.push(total + figures + remark.map(text => text + warning))
+  hauls.push(total + [average, figures[2]] + remark)
+  (balances, hauls)
 }
 
 fn account(sites: [Site], areas: [Amounts?], at: Int, shrink: Int) -> Account? {

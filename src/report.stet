@@ -131,6 +131,15 @@ fn plan_remark(plan: Plan) -> List<Text> {
 }
 
 fn balance_table(plan: Plan, notation: Notation) -> Text {
+  // The total ends with the warning exactly when the road is partly measured.
+  claim before layout(written, _, _) {
+    total_row = written[written.size - 1]
+    is_warned = total_row.size == 8
+      and total_row[7].ends_with("; waste and borrow may be too high or too low")
+    is_warned
+      == (plan.balances.any(row => row is none) and plan.balances.any(row => row is not none))
+  }
+
   var rows: List<List<Text>> = [["from", "to", "kept", "sent", "received", "waste", "borrow"]]
   for at, lot in plan.inventory.lots {
     rows.push(balance_row(["{lot.from}", "{lot.to}"], plan.balances[at], plan, notation))
