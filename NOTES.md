@@ -22,6 +22,8 @@
 10. A side's ditch, which is all of its pieces after the last `surface`, is left out exactly when each
     of them ends above the surveyed ground. Every other piece is always built.
 11. A ditch is built whole or not at all, and one that's left out counts in no area, volume or haul.
+12. A plan never gives a total waste or borrow for a partly measured road without warning that they
+    may be too high or too low.
 
 ## Other rules that a user would notice
 - A side's edge is the outermost point that's built, so it's the shoulder if the ditch is left out.

@@ -125,6 +125,10 @@ edge itself is outside the survey, that side gets no stake, and is named on stan
 the table. The station has no areas, the stretches next to it have no volumes, and the total is marked
 `INCOMPLETE`. Its neighbors are never averaged across it.
 
+No soil is hauled across the gap either, so a plan may waste soil on one side and borrow it on the other.
+An incomplete Balance total that has figures says so, with a remark such as
+`INCOMPLETE: leaves out 2 of 4 stretches; waste and borrow may be too high or too low`.
+
 | Exit code | Meaning |
 |-|-|
 | 0 | Every side was staked. |

@@ -130,6 +130,12 @@ fn plan_remark(plan: Plan) -> List<Text> {
   remark(plan.balances.count(balance => balance is none), plan.balances.size)
 }
 
+// Nothing is hauled across a gap, so a miss can raise the waste and borrow as well as lower them.
+fn balance_remark(plan: Plan) -> List<Text> {
+  if plan.balances.all(balance => balance is none) { return plan_remark(plan) }
+  plan_remark(plan).map(text => text + "; waste and borrow may be too high or too low")
+}
+
 fn balance_table(plan: Plan, notation: Notation) -> Text {
   // The total ends with the warning exactly when the road is partly measured.
   claim before layout(written, _, _) {
@@ -145,7 +151,7 @@ fn balance_table(plan: Plan, notation: Notation) -> Text {
     rows.push(balance_row(["{lot.from}", "{lot.to}"], plan.balances[at], plan, notation))
   }
 
-  rows.push(balance_row(["total", ""], plan.total(), plan, notation) + plan_remark(plan))
+  rows.push(balance_row(["total", ""], plan.total(), plan, notation) + balance_remark(plan))
   "Balance ({notation.unit}3)\n" + layout(rows, [:right; 7], notation)
 }
 
