@@ -681,3 +681,21 @@ test "a total of dashes has no waste or borrow to warn of" with scenarios {
     """
   expect_plan(job_with_miss([101000, 101000], 0), added, exit_code: 1)
 }
+
+// Checks that the job is refused with this message, whatever the options.
+fn expect_mistake(input: Str, message: Str) {
+  with_tool(() => {
+    for options in ["", "--exact", "--haul"] {
+      expect run_command(options, input: input)
+        == CommandResult { exit_code: 2, stderr: "cutfill: {message}\n" }
+    }
+  })
+}
+
+test "a # in a name is refused, and doesn't hide the right side's template" with scenarios {
+  input = example.utf8_lossy()
+    .replace("ditched plain", "plain ditched")
+    .replace("15000 98300", "15000 101000")
+    .replace("plain", "type#2")
+  expect_mistake(input, "line 10: a '#' can't be part of a word, so put a space before a comment")
+}
