@@ -57,15 +57,13 @@ table Keyword | operands: Str {
 
 type Line { number: Int, keyword: Keyword, operands: List<Str> }
 
-// Leaves out comments and blank lines. A comment may be in any encoding.
+// Leaves out comments and blank lines.
 fn read_lines(input: [u8]) -> List<Line> {
   byte_order_mark = "\u{feff}"
   var lines = List<Line>()
   for index, raw in split_lines(input.strip_prefix(byte_order_mark) else input) {
     number = index + 1
-    (content, _) = raw.cut('#')
-    text = content.utf8() else fail Mistake { line: number, message: "this isn't UTF-8 text" }
-    var words = text.words().list()
+    var words = without_comment(raw, number).words().list()
     if words.is_empty() { continue }
 
     first = words.remove(0)
@@ -78,6 +76,18 @@ fn read_lines(input: [u8]) -> List<Line> {
   }
 
   lines
+}
+
+// A comment may be in any encoding.
+fn without_comment(raw: [u8], number: Int) -> Str {
+  // Only a comment is dropped, and it never cuts a word short.
+  claim if succeeds { raw.starts_with(result) and not result.has('#') }
+  claim if succeeds and result.size < raw.size {
+    raw[result.size] == '#' and (result.is_empty() or raw[result.size - 1].is_space())
+  }
+
+  (content, _) = raw.cut('#')
+  content.utf8() else fail Mistake { line: number, message: "this isn't UTF-8 text" }
 }
 
 // A line ends in LF, CR LF or a lone CR, and one file may mix them.

@@ -107,6 +107,29 @@ test "spacing, comments and line endings never move a mistake" (seed: u32) {
   expect parse(retyped(lines, seed)) fails Mistake { line, .. } and line == at + 1
 }
 
+test "a # starts a comment between words, and is a mistake anywhere else" (
+  seed: u32,
+  scale: Scale,
+) {
+  var rng = random.new(seed)
+  plain = job_text(draw_job(seed, scale)).replace(" ", each(" ", "\t", "\u{c}"))
+  above = plain[..rng.below(plain.size + 1)]
+  input = above + "#2 ditched"
+  if input.words().has("#2") {
+    expect read_lines(input) == read_lines(above)
+  } else {
+    expect parse(input) fails Mistake { line, message }
+      and line == above.count("\n") + 1
+      and message.ends_with("put a space before a comment")
+  }
+}
+
+test "a # is a mistake after any character that doesn't separate words" {
+  last = each("0", "é", "\u{a0}", "\u{b}", "\u{85}", "\u{2028}", "\u{2029}")
+  expect with_line(9, "ground 0 10{last}#{each("", "fence", " fence # post")}")
+    == "9: a '#' can't be part of a word, so put a space before a comment"
+}
+
 test "only a comment may hold bytes that aren't UTF-8" {
   expect parse(concat([sample, " # 5", [0xb0]])) == parse(sample)
   expect parse([0xb0]) fails Mistake { line: 1, message: "this isn't UTF-8 text" }
