@@ -40,9 +40,9 @@ With no file, or with `-`, it reads standard input.
 
 ## The job file
 
-All lengths are whole millimeters, `#` starts a comment, and indentation doesn't matter. Any line
-may end in LF, CR LF or CR. Nothing marks the end of a job, so a file that was cut short may go
-unnoticed: if what's left is a valid job, it's measured with no warning.
+All lengths are whole millimeters, and indentation doesn't matter. Any line may end in LF, CR LF or CR.
+Nothing marks the end of a job, so a file that was cut short may go unnoticed: if what's left is a valid
+job, it's measured with no warning.
 
     template ditched        # one side of the road, from the centerline outward
       surface 3600 -72      # a piece's width, and its rise (negative for a fall)
@@ -57,6 +57,9 @@ unnoticed: if what's left is a valid job, it's measured with no warning.
       ground 15000 100400
 
 To give each side its own template, name the left and then the right: `road 100200 ditched plain`.
+
+A `#` that begins a line or follows white space starts a comment. Outside a comment, any other `#` is a
+mistake, as in `template type#2` or `ground 0 100#fence`.
 
 ## When a ditch is left out
 

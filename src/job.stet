@@ -86,8 +86,15 @@ fn without_comment(raw: [u8], number: Int) -> Str {
     raw[result.size] == '#' and (result.is_empty() or raw[result.size - 1].is_space())
   }
 
-  (content, _) = raw.cut('#')
-  content.utf8() else fail Mistake { line: number, message: "this isn't UTF-8 text" }
+  (content, rest) = raw.cut('#')
+  text = content.utf8() else fail Mistake { line: number, message: "this isn't UTF-8 text" }
+  if rest is none { return text }
+  if content.last() is some(byte) and not byte.is_space() {
+    message = "a '#' can't be part of a word, so put a space before a comment"
+    fail Mistake { line: number, message }
+  }
+
+  text
 }
 
 // A line ends in LF, CR LF or a lone CR, and one file may mix them.

@@ -85,7 +85,7 @@ fn retyped(lines: [Str], seed: u32) -> Text {
   for line in lines {
     text.add(pick(edit rng, ["", "  ", "\t"]))
     text.add(line.replace(" ", pick(edit rng, [" ", "   ", "\t"])))
-    text.add(pick(edit rng, ["", " ", "#", " # 5° # fence", "# ground 0 0"]))
+    text.add(pick(edit rng, ["", " ", " #", " # 5° # fence#2", "\t# ground 0 0"]))
 
     // A line feed straight after a carriage return would be part of the same ending.
     text.add(pick(edit rng, ["\r", "\r\n", if text.ends_with("\r") { "\r" } else { "\n" }]))
