@@ -699,3 +699,99 @@ test "a # in a name is refused, and doesn't hide the right side's template" with
     .replace("plain", "type#2")
   expect_mistake(input, "line 10: a '#' can't be part of a word, so put a space before a comment")
 }
+
+test "a plan shows that an unfit line marks the station above it" with scenarios {
+  input = example.utf8_lossy().replace("station 20000", "unfit\nstation 20000")
+  stdout = """
+    Stakes (mm)
+    station  side   slope  offset  elevation
+          0  left   cut     10500     101630
+          0  right  cut      9014     100639
+      20000  left   cut      9476     101148
+      20000  right  fill     7279      99254
+      40000  left   fill     7649      99330
+      40000  right  fill     9539      98700
+
+    Areas (m2)
+    station     cut    fill
+          0  21.800   0.000  unfit
+      20000   5.229   2.056
+      40000   0.000  17.303
+
+    Volumes (m3)
+     from     to      cut     fill
+        0  20000  270.290   20.563
+    20000  40000   52.288  193.597
+    total         322.577  214.159
+
+    Balance (m3)
+     from     to    kept    sent  received    waste   borrow
+        0  20000  20.563  31.725     0.000  218.002    0.000
+    20000  40000  52.288   0.000    31.725    0.000  109.584
+    total         72.850  31.725    31.725  218.002  109.584
+
+    Hauls (m3)
+      dug  placed  distance  volume
+        0   20000     20000  31.725
+    total             20000  31.725
+
+    """
+  with_tool(() => {
+    expect run_command("--haul", input: input) == CommandResult { stdout }
+    expect run_command("", input: input) == run_command("", input: example.utf8_lossy())
+  })
+}
+
+test "an unfit station is marked even if it has no areas, or no cut" with scenarios {
+  input = job_with_miss(hill_and_hollow, 2)
+    .replace("station 40000", "station 40000\nunfit")
+    .replace("station 80000", "station 80000\nunfit")
+  stdout = """
+    Stakes (mm)
+    station\tside\tslope\toffset\televation
+    0\tleft\tcut\t6480\t101000
+    0\tright\tcut\t6480\t101000
+    20000\tleft\tcut\t6480\t101000
+    20000\tright\tcut\t6480\t101000
+    40000\tleft\tcut\t4980\t100000
+    40000\tright\t-\t-\t-\tthe edge is outside the surveyed ground
+    60000\tleft\tfill\t7440\t99000
+    60000\tright\tfill\t7440\t99000
+    80000\tleft\tfill\t7440\t99000
+    80000\tright\tfill\t7440\t99000
+
+    Areas (mm2)
+    station\tcut\tfill
+    0\t11971200\t0
+    20000\t11971200\t0
+    40000\t-\t-\tunfit
+    60000\t0\t11433600
+    80000\t0\t11433600\tunfit
+
+    Volumes (mm3)
+    from\tto\tcut\tfill
+    0\t20000\t239424000000\t0
+    20000\t40000\t-\t-
+    40000\t60000\t-\t-
+    60000\t80000\t0\t228672000000
+    total\t\t239424000000\t228672000000\tINCOMPLETE: leaves out 2 of 4 stretches
+
+    Balance (mm3)
+    from\tto\tkept\tsent\treceived\twaste\tborrow
+    0\t20000\t0\t0\t0\t239424000000\t0
+    20000\t40000\t-\t-\t-\t-\t-
+    40000\t60000\t-\t-\t-\t-\t-
+    60000\t80000\t0\t0\t0\t0\t228672000000
+    total\t\t0\t0\t0\t239424000000\t228672000000\tINCOMPLETE: leaves out 2 of 4 stretches; waste and borrow may be too high or too low
+
+    Hauls (mm3)
+    dug\tplaced\tdistance\tvolume
+    total\t\t-\t0\tINCOMPLETE: leaves out 2 of 4 stretches
+
+    """
+  stderr = "cutfill: station 40000, right: the edge is outside the surveyed ground\n"
+  with_tool(() => {
+    expect run_command("--exact --haul", input: input)
+      == CommandResult { exit_code: 1, stdout, stderr }
+  })
+}
