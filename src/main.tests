@@ -308,7 +308,15 @@ test "--haul wastes unfit soil, and borrows as late as it can" with scenarios {
     total             50000  360.000
 
     """
-  expect_plan(input, added)
+  with_tool(() => {
+    plain = run_command("", input: input)
+    expect plain.exit_code == 0 and not plain.stdout.contains("unfit")
+    marked = plain.stdout
+      .replace(" 40000  9.000   0.000\n", " 40000  9.000   0.000  unfit\n")
+      .replace("100000  9.000   0.000\n", "100000  9.000   0.000  unfit\n")
+    expect run_command("--haul", input: input)
+      == CommandResult { ..plain, stdout: "{marked}\n{added}" }
+  })
 }
 
 test "--haul plans each side of a missed station by itself" with scenarios {

@@ -40,7 +40,8 @@ pub fn run(sites: [Site], is_exact: Bool, hauling: Hauling? = none) -> Output {
       amounts = enclosed(a.reversed() + b, ground)
     }
 
-    area_rows.push(["{site.distance}"] + amount_cells(amounts, 2, is_exact))
+    remarks: Row = if hauling is not none and site.is_unfit { ["unfit"] } else { [] }
+    area_rows.push(["{site.distance}"] + amount_cells(amounts, 2, is_exact) + remarks)
     areas.push(amounts)
   }
 
