@@ -25,6 +25,7 @@
 12. A plan never gives a total waste or borrow for a partly measured road without warning that they
     may be too high or too low.
 13. A comment never cuts a word short.
+14. A plan marks exactly the stations that it treats as unfit.
 
 ## Other rules that a user would notice
 - A side's edge is the outermost point that's built, so it's the shoulder if the ditch is left out.

@@ -90,6 +90,12 @@ three more kinds of line for it. They change nothing without `--haul`, but mista
 | `reach 60000` | Before the first template | No haul is longer than this, which may be 0. There's no limit if it's left out. |
 | `unfit` | Among a station's lines | The station's cut can't be used as fill. |
 
+**Write `unfit` below its `station` line.** It always belongs to the station above it, so one that's
+written like a heading, just above `station 20000`, marks the station before that. To check, look at
+Areas: with `--haul`, each unfit station's row ends with `unfit`, even if it has no cut or no areas.
+
+This plans the example, with soil that shrinks:
+
     (echo shrink 15; cat examples/widening.txt) | tmp/main --haul
 
 That prints two more tables after the volumes:

@@ -15,11 +15,18 @@ pub table Notation | unit: Str {
   exact            | "mm"
 }
 
-// The balance and the hauls are left out unless there are `haul_terms` to plan them by.
+// The balance, the hauls and the unfit marks are left out unless there are `haul_terms` to plan by.
 pub fn tables(road: [Section], notation: Notation, haul_terms: Terms? = none) -> Text {
+  // The marks go with a plan, and come from the same sections.
+  claim before area_table(listed, _, marks_unfit) {
+    listed == road and marks_unfit == (haul_terms is not none)
+  }
+
+  claim before plans.plan(planned, _) { planned == road }
+
   var parts: List<Text> = [
     stake_table(road, notation),
-    area_table(road, notation),
+    area_table(road, notation, marks_unfit: haul_terms is not none),
     volume_table(road, notation),
   ]
   if haul_terms is some(terms) {
@@ -96,10 +103,23 @@ fn stake_row(distance: Int, name: Str, side: HalfSection, notation: Notation) ->
   row
 }
 
-fn area_table(road: [Section], notation: Notation) -> Text {
+fn area_table(road: [Section], notation: Notation, marks_unfit: Bool) -> Text {
+  claim before layout(written, _, _) {
+    written.size == road.size + 1 and every at, section in road {
+      row = written[at + 1]
+      if marks_unfit and section.is_unfit {
+        row.size == 4 and row[3] == "unfit"
+      } else {
+        row.size == 3
+      }
+    }
+  }
+
   var rows: List<List<Text>> = [["station", "cut", "fill"]]
   for section in road {
-    rows.push(amounts_row(["{section.distance}"], section.areas, :area, notation))
+    var row = amounts_row(["{section.distance}"], section.areas, :area, notation)
+    if marks_unfit and section.is_unfit { row.push("unfit") }
+    rows.push(row)
   }
 
   "Areas ({notation.unit}2)\n" + layout(rows, [:right, :right, :right], notation)
