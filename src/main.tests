@@ -803,3 +803,8 @@ test "an unfit station is marked even if it has no areas, or no cut" with scenar
       == CommandResult { exit_code: 1, stdout, stderr }
   })
 }
+
+test "a comment can't swallow the point that an editor shows below it" with scenarios {
+  input = example.utf8_lossy().replace("101700\n", "101700 # fence\u{2028}")
+  expect_mistake(input, "line 24: a comment can't hold U+2028, which may be shown as a line break")
+}
