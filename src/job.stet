@@ -86,6 +86,16 @@ fn without_comment(raw: [u8], number: Int) -> Str {
     raw[result.size] == '#' and (result.is_empty() or raw[result.size - 1].is_space())
   }
 
+  // What's dropped holds nothing that an editor may show as the start of another line.
+  claim if succeeds {
+    dropped = raw[result.size..]
+    not dropped.contains("\u{b}")
+      and not dropped.contains("\u{c}")
+      and not dropped.contains("\u{85}")
+      and not dropped.contains("\u{2028}")
+      and not dropped.contains("\u{2029}")
+  }
+
   (content, rest) = raw.cut('#')
   text = content.utf8() else fail Mistake { line: number, message: "this isn't UTF-8 text" }
   if rest is none { return text }

@@ -130,6 +130,39 @@ test "a # is a mistake after any character that doesn't separate words" {
     == "9: a '#' can't be part of a word, so put a space before a comment"
 }
 
+test "what's shown below a comment is read or refused, and never lost" (noise: List<u8>) {
+  // These are all of Unicode's mandatory line breaks.
+  ending = each("\n", "\r", "\r\n", "\u{b}", "\u{c}", "\u{85}", "\u{2028}", "\u{2029}")
+  comment = noise.filter(byte => byte != '\n' and byte != '\r')
+  input = concat([sample, " #", comment, ending, "ground 12000 500"])
+  given = parse(input) catch mistake {
+    expect mistake.line == 10 and mistake.message.starts_with("a comment can't hold U+")
+    return
+  }
+
+  expect given.stations[0].ground.points.last() == point(12000, 500)
+}
+
+test "a comment may hold any character but five, even beside bytes that aren't UTF-8" {
+  start = each(concat(["#"]), concat(["unfit # 5", [0xb0, 0x85, 0xe2]]))
+  var refused = List<Int>()
+  for code in 0..=0x10ffff {
+    character = Char.of(u32(code)) else continue
+    _ = read_lines(concat([start, "{character}"])) catch mistake {
+      expect mistake.line == 1
+      refused.push(code)
+    }
+  }
+
+  expect refused == [0xb, 0xc, 0x85, 0x2028, 0x2029]
+}
+
+test "outside a comment, a form feed separates words, and the other four are part of one" {
+  expect parse(sample.replace("-300  #", "\u{c}-300\u{c}#")) == parse(sample)
+  name = "la{each("\u{b}", "\u{85}", "\u{2028}", "\u{2029}")}ne"
+  expect parse(sample.replace("lane", "{name} # odd")) == parse(sample)
+}
+
 test "only a comment may hold bytes that aren't UTF-8" {
   expect parse(concat([sample, " # 5", [0xb0]])) == parse(sample)
   expect parse([0xb0]) fails Mistake { line: 1, message: "this isn't UTF-8 text" }
