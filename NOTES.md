@@ -24,7 +24,7 @@
 11. A ditch is built whole or not at all, and one that's left out counts in no area, volume or haul.
 12. A plan never gives a total waste or borrow for a partly measured road without warning that they
     may be too high or too low.
-13. A comment never cuts a word short.
+13. A comment never cuts a word short, and never hides text that's shown on a later line.
 14. A plan marks exactly the stations that it treats as unfit.
 
 ## Other rules that a user would notice
@@ -44,6 +44,8 @@
 - If no stretch was measured, as with a single station, the total is `-` and not 0.
 - The white space before a comment is what separates words: a space, a tab or a form feed. Anything else,
   such as a no-break space or a vertical tab, is part of a word, so a `#` straight after it is a mistake.
+- A comment may be in any encoding. The five characters that it can't hold are looked for as UTF-8, so
+  a lone byte 0x85, which is an ellipsis in Windows-1252, is fine.
 - One mistake in a job is reported, with its line, and no tables are printed.
 - A haul's exact distance, which may end in half a millimeter, is what's compared with the reach.
 - A haul has its row however small it is, even if its volume prints as 0.000.

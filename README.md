@@ -59,7 +59,8 @@ job, it's measured with no warning.
 To give each side its own template, name the left and then the right: `road 100200 ditched plain`.
 
 A `#` that begins a line or follows white space starts a comment. Outside a comment, any other `#` is a
-mistake, as in `template type#2` or `ground 0 100#fence`.
+mistake, as in `template type#2` or `ground 0 100#fence`. So is a comment that holds a vertical tab, a
+form feed, U+0085, U+2028 or U+2029, since some editors show what follows them as a new line.
 
 ## When a ditch is left out
 

@@ -78,6 +78,15 @@ fn read_lines(input: [u8]) -> List<Line> {
   lines
 }
 
+// These don't end a job's line, but some editors show them as if they did.
+const other_line_breaks: List<(Text, Text)> = [
+  ("\u{b}", "U+000B"),
+  ("\u{c}", "U+000C"),
+  ("\u{85}", "U+0085"),
+  ("\u{2028}", "U+2028"),
+  ("\u{2029}", "U+2029"),
+]
+
 // A comment may be in any encoding.
 fn without_comment(raw: [u8], number: Int) -> Str {
   // Only a comment is dropped, and it never cuts a word short.
@@ -98,10 +107,17 @@ fn without_comment(raw: [u8], number: Int) -> Str {
 
   (content, rest) = raw.cut('#')
   text = content.utf8() else fail Mistake { line: number, message: "this isn't UTF-8 text" }
-  if rest is none { return text }
+  comment = rest else return text
   if content.last() is some(byte) and not byte.is_space() {
     message = "a '#' can't be part of a word, so put a space before a comment"
     fail Mistake { line: number, message }
+  }
+
+  for (character, name) in other_line_breaks {
+    if comment.contains(character) {
+      message = "a comment can't hold {name}, which may be shown as a line break"
+      fail Mistake { line: number, message }
+    }
   }
 
   text
