@@ -808,3 +808,10 @@ test "a comment can't swallow the point that an editor shows below it" with scen
   input = example.utf8_lossy().replace("101700\n", "101700 # fence\u{2028}")
   expect_mistake(input, "line 24: a comment can't hold U+2028, which may be shown as a line break")
 }
+
+test "a slope beyond the stated limit is refused" with scenarios {
+  rule =
+    "a slope is two numbers above 0, as in 1.5:1, with up to 9 digits on each side of the point"
+  (line, given, typed) = each((7, "cut 1.5:1", "cut 9223372036:1"), (8, "fill 3:1", "fill 3:1e9"))
+  expect_mistake(example.utf8_lossy().replace(given, typed), "line {line}: {rule}")
+}
