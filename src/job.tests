@@ -193,6 +193,34 @@ test "a slope is neither flat nor upright, and is never rounded" {
   expect with_line(4, "cut {ratio}").starts_with("4: a slope is two numbers above 0")
 }
 
+// Writes this many billionths, with the point anywhere and an exponent that makes up for it.
+fn respelled(edit rng: random.Rng, billionths: Str) -> Text {
+  at = rng.below(billionths.size + 1)
+  exponent = billionths.size - at - 9
+  pick(edit rng, ["", "+", "0000000000"])
+    + "{billionths[..at]}.{billionths[at..]}"
+    + pick(edit rng, ["", "0000000000"])
+    + if exponent == 0 { "" } else { "e{exponent}" }
+}
+
+test "a slope's number has to be below a billion, however it's written" (seed: u32) {
+  var rng = random.new(seed), drawn = "{1 + rng.below(9)}"
+  for digits in 1..=21 {
+    for billionths in [drawn, "1".pad_end(digits, '0'), "9".repeat(digits)] {
+      number = respelled(edit rng, billionths)
+      (line, keyword) = if rng.below(2) == 0 { (4, "cut") } else { (5, "fill") }
+      answer = with_line(line, "{keyword} {pick(edit rng, ["{number}:1", "1:{number}"])}")
+      if digits <= 18 {
+        expect answer == "accepted"
+      } else {
+        expect answer.starts_with("{line}: a slope is two numbers above 0")
+      }
+    }
+
+    drawn.add_int(rng.below(10))
+  }
+}
+
 test "mistakes in a station" {
   expect with_line(8, "") == "7: this station needs a 'road' line"
   expect with_line(8, "road 0") == "8: expected 'road ELEVATION TEMPLATE [RIGHT_TEMPLATE]'"
