@@ -36,8 +36,9 @@
   kind. A template needs at least one `surface`, and has to come before the stations that use it.
 - A piece may have no width, as a curb's face does. The ground can't be upright, and a side slope can
   be neither upright nor flat.
-- Lengths have to fit in 64 bits, including the reach and the corners of a ditch that's left out. A
-  slope's two numbers may each have up to nine decimal places, and may have an exponent, as in `1e3`.
+- Lengths have to fit in 64 bits, including the reach and the corners of a ditch that's left out.
+- A slope's two numbers may each have up to nine decimal places, and may have an exponent, as in `1e3`.
+  Each has to be below 1000000000, however it's written.
 - The template is the finished earth. Nothing is allowed for pavement, topsoil or the road's curves.
   Shrinkage and swell count only in the Balance and Hauls tables.
 - Figures are rounded to the nearest, with ties going away from zero.

@@ -250,7 +250,8 @@ fn Line.piece(self) -> Piece {
   Piece { kind, width, rise: @millimeters(rise_word) }
 }
 
-type RatioTerm = Decimal(9)
+type NinePlaces = Decimal(9)
+type RatioTerm = NinePlaces where 0 < it < 1_000_000_000
 
 fn Line.slope(self) -> Slope {
   [word] = @operands else fail @wrong_operands()
@@ -259,7 +260,7 @@ fn Line.slope(self) -> Slope {
 }
 
 fn Line.ratio_term(self, word: Str) -> RatioTerm {
-  if RatioTerm.read(word) is some(term) and term > 0 { return term }
+  if NinePlaces.read(word) is some(number) and RatioTerm.of(number) is some(term) { return term }
   fail @mistake(
     "a slope is two numbers above 0, as in 1.5:1, with up to 9 digits on each side of the point"
   )
