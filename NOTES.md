@@ -1,11 +1,5 @@
 # Notes
 
-## Open questions about the spec
-- Should a ditch be left out when its shoulder is in a cut? Where the ground falls away steeply, the
-  shoulder can be below ground while every piece of the ditch ends above it. Only the pieces' ends
-  count, so for now the ditch is left out, and the side digs from the shoulder (rule 2) with no ditch
-  to drain it.
-
 ## Rules that must always hold
 1. A stake stands exactly where its slope first meets the surveyed ground, going outward.
 2. A side takes the digging slope if its edge is below ground, and the filling slope if it's above.

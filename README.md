@@ -68,8 +68,10 @@ On a fill, the crew runs the slope straight down from the *shoulder*, which is t
 last `surface` piece. A side's *ditch* is all of the `ditch` pieces after that. One that comes before a
 `surface` piece is always built. For each side of each station:
 - If every piece of the ditch ends above the surveyed ground, the whole ditch is left out, and the
-  shoulder is the side's edge. Only the pieces' outer ends count, and they're compared exactly.
-- If any of them ends on the ground, below it or outside the survey, the whole ditch is built.
+  shoulder is the side's edge. Only the pieces' outer ends count, and they're compared exactly. So the
+  ditch is left out even if its shoulder is in a cut, and that side then digs from the shoulder.
+- If any of them ends on the ground, below it or outside the survey, the whole ditch is built. A side
+  whose ditch ends outside the survey misses, since nobody knows whether that ditch is needed.
 
 Areas, volumes and hauls follow what's built. A staked side whose ditch was left out says so, with or
 without `--exact`. Here the example's `ditched` template is 2 m above flat ground:

@@ -1,5 +1,8 @@
 # Reviews
 
+The owner has answered all eight questions below. The program was changed for 3, 4, 6 and 7, and the
+others are settled as built.
+
 ## 2027-01-07, at e8f17f7
 
 **No bug found.**

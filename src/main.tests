@@ -815,3 +815,29 @@ test "a slope beyond the stated limit is refused" with scenarios {
   (line, given, typed) = each((7, "cut 1.5:1", "cut 9223372036:1"), (8, "fill 3:1", "fill 3:1e9"))
   expect_mistake(example.utf8_lossy().replace(given, typed), "line {line}: {rule}")
 }
+
+test "a ditch is left out in a cut too, in a job that's odd but has no mistake" with scenarios {
+  input = "#lot#2, by Ås farm\ntemplate wall\t#type#2\nsurface 3600 -72\n"
+    + "cut 1:999999999.999999999\nfill 3:1\n"
+    + ditched_template
+    + "station 0\nroad 100000 wall ditched\nunfit\nground -20000 101000\nground 5500 101000\n"
+    + "ground 6600 99400\nground 7200 99000\nground 20000 98000"
+  stdout = """
+    Stakes (mm)
+    station  side   slope  offset  elevation
+          0  left   cut      3600     101000
+          0  right  cut      5808     100552  ditch left out
+
+    Areas (m2)
+    station    cut   fill
+          0  9.496  0.000
+
+    Volumes (m3)
+     from  to  cut  fill
+    total        -     -  a volume needs two stations
+
+    """
+  with_tool(() => {
+    expect run_command("", input: input) == CommandResult { stdout }
+  })
+}
