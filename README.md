@@ -152,6 +152,8 @@ An incomplete Balance total that has figures says so, with a remark such as
 ## What's proved, and what's tested
 
 Proved, for any ground and template, of each calculation that finishes:
+- **Comments.** What's dropped from a line as its comment starts at a `#` that begins the line or follows
+  white space, and holds none of the five characters that may be shown as a line break.
 - **Stations.** Each station that was read is measured and passed to the report, once and in order.
 - **Pieces.** A side starts on the centerline, and its template's pieces are laid end to end, in order.
 - **Ditches.** The shoulder is the end of the last surface piece. A ditch is left out exactly when all
@@ -175,6 +177,9 @@ Proved, for any ground and template, of each calculation that finishes:
 - **Soil.** In a plan, each stretch's cut, usable cut and need are exactly as described above, and it
   keeps as much of its usable cut as it needs. Its cut is exactly kept + sent + waste, its need is
   exactly kept + received + borrow, and its hauls add up to what it sent and received.
+- **A plan's remarks.** In the rows that are passed on to be laid out, Areas marks exactly the stations
+  that the plan treats as unfit, and none if there's no plan. The Balance total warns about its waste and
+  borrow exactly when some stretches have volumes and some don't.
 - **Rounding.** A fraction rounds to the nearest whole number, and a tie goes away from zero.
 - **Warnings.** Before the tables are written, standard error gets as many warnings as there are misses.
 - **Exit codes.** The code is 2 if a job can't be read or is refused. Once it's measured, the code is
@@ -183,15 +188,16 @@ Proved, for any ground and template, of each calculation that finishes:
 
 The proofs about figures start from the numbers that were read, and stop at the exact answers. So
 these are only tested:
-- Reading the job, and which jobs are refused. That includes telling `ditch` from `surface`, giving each
-  side its template and elevation, and reading `shrink`, `reach` and `unfit`. The stations and ground
-  points that come out are proved to be in order.
+- Reading the job, and which jobs are refused. That includes splitting it into lines, accepting every
+  good comment, the limits on a slope, telling `ditch` from `surface`, giving each side its template and
+  elevation, and reading `shrink`, `reach` and `unfit`. The stations and ground points that come out are
+  proved to be in order.
 - Within the report, passing the sections on to be averaged, and each stretch to the total.
-- That `--haul` asks for a plan, and that the report passes it the sections, the shrink and the reach.
+- That `--haul` asks for a plan, and that the report passes it the shrink and the reach.
 - That waste and borrow come as late as possible (rule 4), and a plan's totals and printed distances.
 - Writing the report: which figure goes in which cell, converting to meters with three decimals, putting
-  fractions in lowest terms, remarks such as `INCOMPLETE` and `ditch left out`, and what each warning
-  says, including its station and side.
+  fractions in lowest terms, laying out the rows, the other remarks, such as `INCOMPLETE` and
+  `ditch left out`, and what each warning of a miss says, including its station and side.
 - The exit codes for a wrong command line and for a closed pipe.
 - That no input causes a crash or a hang.
 
