@@ -42,7 +42,7 @@ With no file, or with `-`, it reads standard input.
 
 All lengths are whole millimeters, and indentation doesn't matter. Any line may end in LF, CR LF or CR.
 Nothing marks the end of a job, so a file that was cut short may go unnoticed: if what's left is a valid
-job, it's measured with no warning.
+job, it's measured with no warning, even if its last line has no line ending.
 
     template ditched        # one side of the road, from the centerline outward
       surface 3600 -72      # a piece's width, and its rise (negative for a fall)
@@ -117,7 +117,8 @@ That prints two more tables after the volumes:
 These volumes are all soil as dug, so a stretch *needs* its fill times 100/(100 - shrink). Its *usable*
 cut is averaged as if unfit stations had none, and the rest is waste. A haul names each stretch by its
 first station, and its distance is the millimeters between their midpoints. The total distance is the
-average, weighted by volume. `--exact` applies to both tables.
+average, weighted by volume. Shrinkage and swell count only in these two tables. `--exact` applies to
+both, but on thousands of densely surveyed stations it can take minutes, and gigabytes of memory.
 
 Nothing is hauled into, out of or across a stretch that has no volumes. Each of these rules outranks
 those after it:
