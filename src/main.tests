@@ -2,22 +2,15 @@
 import server/scenarios { CommandResult, run_command, start_command }
 import ./model
 import ./random_jobs { Scale, draw_haul_job, draw_job, job_text, terms_text }
-
-const example: [u8] = embed "../examples/widening.txt"
-
-fn with_tool(scene: fn()) {
-  scenarios.run(main, autostart: false, files: [("level", level_job([1000, -500]))], scene)
+import ./sample_jobs {
+  ditched_template, example, flat_template, level, level_stations, plain_template, simple_template,
+  station, steep_template, vee_template,
 }
 
-// A flat road 8 m wide, with a station every 10 m. Each has level ground at one of these heights,
-// surveyed to 10 m on either side.
-fn level_job(heights: [Int]) -> Text {
-  var text = "template flat\nsurface 4000 0\ncut 2:1\nfill 3:1\n"
-  for at, height in heights {
-    text.add("station {at * 10000}\nroad 0 flat\nground -10000 {height}\nground 10000 {height}\n")
-  }
+const small_job = flat_template + level_stations("0 flat", 10000, [1000, -500])
 
-  text
+fn with_tool(scene: fn()) {
+  scenarios.run(main, autostart: false, files: [("level", small_job)], scene)
 }
 
 test "a job that was worked out by hand" with scenarios {
@@ -42,13 +35,16 @@ test "a job that was worked out by hand" with scenarios {
     """
   with_tool(() => {
     expect run_command("level") == CommandResult { stdout }
-    expect run_command("", input: level_job([1000, -500])) == CommandResult { stdout }
-    expect run_command("-", input: level_job([1000, -500])) == CommandResult { stdout }
+    expect run_command("", input: small_job) == CommandResult { stdout }
+    expect run_command("-", input: small_job) == CommandResult { stdout }
   })
 }
 
 test "misses are reported, and the rest of the road is still measured" with scenarios {
-  input = level_job([0, 1000]) + "station 20000\nroad 0 flat\nground -5999 1000\nground 3999 1000"
+  input = flat_template
+    + station(0, "0 flat", level(0))
+    + station(10000, "0 flat", level(1000))
+    + station(20000, "0 flat", [(-5999, 1000), (3999, 1000)])
   stdout = """
     Stakes (mm)
     station  side   slope  offset  elevation
@@ -83,7 +79,8 @@ test "misses are reported, and the rest of the road is still measured" with scen
 }
 
 test "--exact rounds nothing" with scenarios {
-  input = level_job([1, -1]).replace("cut 2:1", "cut 1:3")
+  input = "template sheer\nsurface 4000 0\ncut 1:3\nfill 3:1\n"
+    + level_stations("0 sheer", 10000, [1, -1])
   stdout = """
     Stakes (mm)
     station\tside\tslope\toffset\televation
@@ -122,7 +119,7 @@ test "the tables, the misses and the exit code match the model" (seed: u32, scal
 
 test "a total is rounded once, and isn't the sum of rounded rows" with scenarios {
   // Each of the 100 stretches holds 0.08002 cubic meters, which prints as 0.080.
-  input = level_job(List.filled(101, 1))
+  input = flat_template + level_stations("0 flat", 10000, List.filled(101, 1))
   with_tool(() => {
     expect run_command("", input: input).stdout.ends_with(" 8.002  0.000\n")
   })
@@ -130,9 +127,9 @@ test "a total is rounded once, and isn't the sum of rounded rows" with scenarios
 
 test "there's no total if no stretch was measured" with scenarios {
   with_tool(() => {
-    expect run_command("", input: level_job([1000])).stdout
+    expect run_command("", input: flat_template + level_stations("0 flat", 10000, [1000])).stdout
       .ends_with("-     -  a volume needs two stations\n")
-    expect run_command("", input: level_job([0, 9000])).stdout
+    expect run_command("", input: flat_template + level_stations("0 flat", 10000, [0, 9000])).stdout
       .ends_with("-     -  INCOMPLETE: leaves out 1 of 1 stretch\n")
   })
 }
@@ -143,7 +140,7 @@ test "bad input prints no tables" with scenarios {
       == CommandResult { exit_code: 2, stderr: "cutfill: \"x\": no such file or folder\n" }
     expect run_command("", input: "")
       == CommandResult { exit_code: 2, stderr: "cutfill: the job has no stations\n" }
-    expect run_command("", input: level_job([0]) + "station")
+    expect run_command("", input: flat_template + level_stations("0 flat", 10000, [0]) + "station")
       == CommandResult { exit_code: 2, stderr: "cutfill: line 9: expected 'station DISTANCE'\n" }
   })
 }
@@ -162,7 +159,7 @@ test "a damaged job is refused or measured, and never panics" (position: u16, ne
   index = Int(position) % input.size
   if new_byte is some(byte) { input[index] = byte } else { input.truncate(index) }
   given = job.parse(input) catch _ { return }
-  road = given.stations.map(station => sections.measure(station))
+  road = given.stations.map(sections.measure)
   expect report.tables(road, :rounded).contains("total")
   expect report.tables(road, :rounded, given.terms).contains("Hauls")
 }
@@ -179,7 +176,7 @@ test "a miss is still reported when the reader goes away" with scenarios {
   with_tool(() => {
     process = start_command("")
     process.close_output()
-    process.type_text(level_job([0, 9000]))
+    process.type_text(flat_template + level_stations("0 flat", 10000, [0, 9000]))
     process.close_input()
     expect process.wait_for_exit(1m) == 141
     expect process.stderr() == """
@@ -188,16 +185,6 @@ test "a miss is still reported when the reader goes away" with scenarios {
 
       """
   })
-}
-
-// This road is 8 m wide, with 1:1 slopes and a station every 20 m, over level ground.
-fn haul_job(heights: [Int]) -> Text {
-  var text = "template t\nsurface 4000 0\ncut 1:1\nfill 1:1\n"
-  for at, height in heights {
-    text.add("station {at * 20000}\nroad 0 t\nground -20000 {height}\nground 20000 {height}\n")
-  }
-
-  text
 }
 
 // Checks that --haul adds these tables, and changes nothing else.
@@ -229,7 +216,8 @@ test "--haul plans the example, with soil that shrinks" with scenarios {
 }
 
 test "--haul hauls as little as it can, and in order" with scenarios {
-  input = haul_job([2000, 0, 0, -1000, 0, 1000, 0, 0, -2000])
+  input =
+    simple_template + level_stations("0 simple", 20000, [2000, 0, 0, -1000, 0, 1000, 0, 0, -2000])
   added = """
     Balance (m3)
       from      to   kept     sent  received  waste  borrow
@@ -257,7 +245,9 @@ test "--haul hauls as little as it can, and in order" with scenarios {
 }
 
 test "--haul wastes and borrows what's out of reach" with scenarios {
-  input = "reach 60000\n" + haul_job([2000, 0, 0, -1000, 0, 1000, 0, 0, -2000])
+  input = "reach 60000\n"
+    + simple_template
+    + level_stations("0 simple", 20000, [2000, 0, 0, -1000, 0, 1000, 0, 0, -2000])
   added = """
     Balance (m3)
       from      to   kept     sent  received   waste  borrow
@@ -284,9 +274,15 @@ test "--haul wastes and borrows what's out of reach" with scenarios {
 }
 
 test "--haul wastes unfit soil, and borrows as late as it can" with scenarios {
-  input = haul_job([-2000, 0, 1000, 1000, 1000, 1000, 0, -2000])
-    .replace("station 40000", "station 40000\nunfit")
-    .replace("station 100000", "station 100000\nunfit")
+  input = simple_template
+    + station(0, "0 simple", level(-2000))
+    + station(20000, "0 simple", level(0))
+    + station(40000, "0 simple", level(1000), is_unfit: true)
+    + station(60000, "0 simple", level(1000))
+    + station(80000, "0 simple", level(1000))
+    + station(100000, "0 simple", level(1000), is_unfit: true)
+    + station(120000, "0 simple", level(0))
+    + station(140000, "0 simple", level(-2000))
   added = """
     Balance (m3)
       from      to   kept     sent  received    waste  borrow
@@ -320,8 +316,14 @@ test "--haul wastes unfit soil, and borrows as late as it can" with scenarios {
 }
 
 test "--haul plans each side of a missed station by itself" with scenarios {
-  input = haul_job([2000, 0, -1000, -1000, -2000, 0, 1000])
-    .replace("20000 -1000\nstation 80000", "4500 -1000\nstation 80000")
+  input = simple_template
+    + station(0, "0 simple", level(2000))
+    + station(20000, "0 simple", level(0))
+    + station(40000, "0 simple", level(-1000))
+    + station(60000, "0 simple", level(-1000, until: 4500))
+    + station(80000, "0 simple", level(-2000))
+    + station(100000, "0 simple", level(0))
+    + station(120000, "0 simple", level(1000))
   added = """
     Balance (m3)
       from      to   kept     sent  received    waste   borrow
@@ -344,7 +346,11 @@ test "--haul plans each side of a missed station by itself" with scenarios {
 }
 
 test "--exact rounds nothing in a plan" with scenarios {
-  input = "reach 20001\nshrink -10\n" + haul_job([-1000, 0, 1000]).replace("40000", "40001")
+  input = "reach 20001\nshrink -10\n"
+    + simple_template
+    + station(0, "0 simple", level(-1000))
+    + station(20000, "0 simple", level(0))
+    + station(40001, "0 simple", level(1000))
   added = """
     Balance (mm3)
     from\tto\tkept\tsent\treceived\twaste\tborrow
@@ -362,7 +368,11 @@ test "--exact rounds nothing in a plan" with scenarios {
 }
 
 test "half a millimeter past the reach is too far" with scenarios {
-  input = "reach 20000\n" + haul_job([-1000, 0, 1000]).replace("40000", "40001")
+  input = "reach 20000\n"
+    + simple_template
+    + station(0, "0 simple", level(-1000))
+    + station(20000, "0 simple", level(0))
+    + station(40001, "0 simple", level(1000))
   added = """
     Balance (m3)
      from     to   kept   sent  received   waste  borrow
@@ -381,9 +391,10 @@ test "half a millimeter past the reach is too far" with scenarios {
 test "a bad shrink is a mistake, with or without --haul" with scenarios {
   options = each("", "--haul")
   stderr = "cutfill: line 2: '100' isn't a whole percentage from -99 to 99\n"
+  input =
+    "reach 0\nshrink 100\n" + simple_template + level_stations("0 simple", 20000, [1000, -1000])
   with_tool(() => {
-    expect run_command(options, input: "reach 0\nshrink 100\n" + haul_job([1000, -1000]))
-      == CommandResult { exit_code: 2, stderr }
+    expect run_command(options, input: input) == CommandResult { exit_code: 2, stderr }
   })
 }
 
@@ -403,21 +414,10 @@ test "a plan matches the model, and its lines change nothing without --haul" (
   })
 }
 
-const ditched_template = "template ditched\nsurface 3600 -72\nsurface 1200 -48\nditch 1800 -450\nditch 600 0\ncut 1.5:1\nfill 3:1\n"
-
-const vee_template =
-  "template vee\nsurface 4000 0\nditch 1000 -500\nditch 1000 500\ncut 1:1\nfill 2:1\n"
-
-const steep_template = "template steep\nsurface 4000 0\nditch 500 -500\ncut 1:1\nfill 3:1\n"
-
-fn level_station(distance: Int, road: Str, height: Int = 0) -> Text {
-  "station {distance}\nroad {road}\nground -20000 {height}\nground 20000 {height}\n"
-}
-
 test "on a fill, the slope runs straight down from the shoulder" with scenarios {
   input = ditched_template
-    + level_station(0, "100000 ditched", height: 98000)
-    + level_station(20000, "100000 ditched", height: 99000)
+    + station(0, "100000 ditched", level(98000))
+    + station(20000, "100000 ditched", level(99000))
   stdout = """
     Stakes (mm)
     station  side   slope  offset  elevation
@@ -444,8 +444,8 @@ test "on a fill, the slope runs straight down from the shoulder" with scenarios 
 
 test "each side of each station decides about its own ditch" with scenarios {
   input = ditched_template
-    + "station 0\nroad 100000 ditched\nground -20000 103000\nground 20000 97000\n"
-    + level_station(20000, "100000 ditched", height: 101000)
+    + station(0, "100000 ditched", [(-20000, 103000), (20000, 97000)])
+    + station(20000, "100000 ditched", level(101000))
   stdout = """
     Stakes (mm)
     station  side   slope  offset  elevation
@@ -472,9 +472,9 @@ test "each side of each station decides about its own ditch" with scenarios {
 
 test "a ditch is built whole until its lowest end clears the ground" with scenarios {
   input = vee_template
-    + level_station(0, "200 vee")
-    + level_station(10000, "500 vee")
-    + level_station(20000, "501 vee")
+    + station(0, "200 vee", level(0))
+    + station(10000, "500 vee", level(0))
+    + station(20000, "501 vee", level(0))
   stdout = """
     Stakes (mm)
     station  side   slope  offset  elevation
@@ -508,8 +508,8 @@ test "a ditch that comes before a surface is always built" with scenarios {
     + "surface 1000 0\nditch 1000 -250\ncut 1:1\nfill 2:1\n"
     + "template inner\nsurface 4000 0\nditch 500 -250\nditch 500 250\n"
     + "surface 1000 0\ncut 1:1\nfill 2:1\n"
-    + level_station(0, "1000 path inner")
-    + level_station(10000, "1000 inner path")
+    + station(0, "1000 path inner", level(0))
+    + station(10000, "1000 inner path", level(0))
   stdout = """
     Stakes (mm)
     station\tside\tslope\toffset\televation
@@ -537,8 +537,8 @@ test "a ditch that comes before a surface is always built" with scenarios {
 test "a slope that misses from the shoulder has the miss's remark alone" with scenarios {
   input = steep_template
     + vee_template
-    + "station 0\nroad 1000 steep\nground -20000 0\nground 6500 0\n"
-    + "station 10000\nroad 600 vee\nground -20000 0\nground 5500 0\n"
+    + station(0, "1000 steep", level(0, until: 6500))
+    + station(10000, "600 vee", level(0, until: 5500))
   stdout = """
     Stakes (mm)
     station  side   slope  offset  elevation
@@ -566,7 +566,7 @@ test "a slope that misses from the shoulder has the miss's remark alone" with sc
 }
 
 test "a ditch's ends are compared with the ground exactly" with scenarios {
-  input = steep_template + "station 0\nroad 500 steep\nground -15000 1\nground 15000 -1\n"
+  input = steep_template + station(0, "500 steep", [(-15000, 1), (15000, -1)])
   stdout = """
     Stakes (mm)
     station\tside\tslope\toffset\televation
@@ -590,10 +590,10 @@ test "a ditch's ends are compared with the ground exactly" with scenarios {
 test "--haul moves no soil for a ditch that's left out" with scenarios {
   input = "shrink 20\n"
     + vee_template
-    + level_station(0, "-1000 vee")
-    + level_station(10000, "0 vee")
-    + level_station(20000, "1000 vee")
-    + level_station(30000, "1000 vee")
+    + station(0, "-1000 vee", level(0))
+    + station(10000, "0 vee", level(0))
+    + station(20000, "1000 vee", level(0))
+    + station(30000, "1000 vee", level(0))
   stdout = """
     Stakes (mm)
     station  side   slope  offset  elevation
@@ -639,25 +639,14 @@ test "--haul moves no soil for a ditch that's left out" with scenarios {
   })
 }
 
-const plain_template = "template plain\nsurface 3600 -72\nsurface 1200 -48\ncut 1.5:1\nfill 3:1\n"
-
-// This road has a station every 20 m, over level ground. One's survey stops short of the road's
-// edge.
-fn job_with_miss(heights: [Int], missed_at: Int) -> Text {
-  var text: Text = plain_template
-  for at, height in heights {
-    end = if at == missed_at { 4000 } else { 15000 }
-    text.add("station {at * 20000}\nroad 100000 plain\n")
-    text.add("ground -15000 {height}\nground {end} {height}\n")
-  }
-
-  text
-}
-
-const hill_and_hollow = [101000, 101000, 100000, 99000, 99000]
-
 test "an incomplete plan warns that its waste and borrow may be too high" with scenarios {
   // With its whole survey, this road borrows nothing.
+  input = plain_template
+    + station(0, "100000 plain", level(101000))
+    + station(20000, "100000 plain", level(101000))
+    + station(40000, "100000 plain", level(100000, until: 4000))
+    + station(60000, "100000 plain", level(99000))
+    + station(80000, "100000 plain", level(99000))
   added = """
     Balance (m3)
      from     to   kept   sent  received    waste   borrow
@@ -672,10 +661,13 @@ test "an incomplete plan warns that its waste and borrow may be too high" with s
     total                 -   0.000  INCOMPLETE: leaves out 2 of 4 stretches
 
     """
-  expect_plan(job_with_miss(hill_and_hollow, 2), added, exit_code: 1)
+  expect_plan(input, added, exit_code: 1)
 }
 
 test "a total of dashes has no waste or borrow to warn of" with scenarios {
+  input = plain_template
+    + station(0, "100000 plain", level(101000, until: 4000))
+    + station(20000, "100000 plain", level(101000))
   added = """
     Balance (m3)
      from     to  kept  sent  received  waste  borrow
@@ -687,7 +679,7 @@ test "a total of dashes has no waste or borrow to warn of" with scenarios {
     total                 -       -  INCOMPLETE: leaves out 1 of 1 stretch
 
     """
-  expect_plan(job_with_miss([101000, 101000], 0), added, exit_code: 1)
+  expect_plan(input, added, exit_code: 1)
 }
 
 // Checks that the job is refused with this message, whatever the options.
@@ -701,15 +693,19 @@ fn expect_mistake(input: Str, message: Str) {
 }
 
 test "a # in a name is refused, and doesn't hide the right side's template" with scenarios {
-  input = example.utf8_lossy()
-    .replace("ditched plain", "plain ditched")
-    .replace("15000 98300", "15000 101000")
-    .replace("plain", "type#2")
-  expect_mistake(input, "line 10: a '#' can't be part of a word, so put a space before a comment")
+  input = ditched_template
+    + "template type#2\nsurface 4800 -120\ncut 1.5:1\nfill 3:1\n"
+    + station(0, "100200 type#2 ditched", level(101000))
+  expect_mistake(input, "line 8: a '#' can't be part of a word, so put a space before a comment")
 }
 
 test "a plan shows that an unfit line marks the station above it" with scenarios {
-  input = example.utf8_lossy().replace("station 20000", "unfit\nstation 20000")
+  input = ditched_template
+    + plain_template
+    + station(0, "100000 ditched", [(-15000, 101900), (0, 101000), (15000, 100400)])
+    + "\nunfit\n"
+    + station(20000, "100200 ditched plain", [(-15000, 101700), (-2000, 100400), (15000, 98300)])
+    + station(40000, "100400 plain", [(-15000, 99600), (15000, 98500)])
   stdout = """
     Stakes (mm)
     station  side   slope  offset  elevation
@@ -751,9 +747,12 @@ test "a plan shows that an unfit line marks the station above it" with scenarios
 }
 
 test "an unfit station is marked even if it has no areas, or no cut" with scenarios {
-  input = job_with_miss(hill_and_hollow, 2)
-    .replace("station 40000", "station 40000\nunfit")
-    .replace("station 80000", "station 80000\nunfit")
+  input = plain_template
+    + station(0, "100000 plain", level(101000))
+    + station(20000, "100000 plain", level(101000))
+    + station(40000, "100000 plain", level(100000, until: 4000), is_unfit: true)
+    + station(60000, "100000 plain", level(99000))
+    + station(80000, "100000 plain", level(99000), is_unfit: true)
   stdout = """
     Stakes (mm)
     station\tside\tslope\toffset\televation
@@ -805,15 +804,21 @@ test "an unfit station is marked even if it has no areas, or no cut" with scenar
 }
 
 test "a comment can't swallow the point that an editor shows below it" with scenarios {
-  input = example.utf8_lossy().replace("101700\n", "101700 # fence\u{2028}")
-  expect_mistake(input, "line 24: a comment can't hold U+2028, which may be shown as a line break")
+  input = plain_template + """
+    station 20000
+    road 100200 plain
+    ground -15000 101700 # fence\u{2028}ground -2000 100400
+    ground 15000 98300
+    """
+  expect_mistake(input, "line 8: a comment can't hold U+2028, which may be shown as a line break")
 }
 
 test "a slope beyond the stated limit is refused" with scenarios {
   rule =
     "a slope is two numbers above 0, as in 1.5:1, with up to 9 digits on each side of the point"
-  (line, given, typed) = each((7, "cut 1.5:1", "cut 9223372036:1"), (8, "fill 3:1", "fill 3:1e9"))
-  expect_mistake(example.utf8_lossy().replace(given, typed), "line {line}: {rule}")
+  (line, cut, fill) = each((3, "9223372036:1", "3:1"), (4, "1.5:1", "3:1e9"))
+  input = "template odd\nsurface 4000 0\ncut {cut}\nfill {fill}\n" + station(0, "0 odd", level(0))
+  expect_mistake(input, "line {line}: {rule}")
 }
 
 test "a ditch is left out in a cut too, in a job that's odd but has no mistake" with scenarios {
