@@ -13,6 +13,13 @@ fn with_tool(scene: fn()) {
   scenarios.run(main, autostart: false, files: [("level", small_job)], scene)
 }
 
+// Runs the command to its end, with this standard input.
+pub fn cutfill(arguments: Str, input: Str = "") -> CommandResult {
+  var outcome = CommandResult {}
+  with_tool(() => { outcome = run_command(arguments, input: input) })
+  outcome
+}
+
 test "a job that was worked out by hand" with scenarios {
   stdout = """
     Stakes (mm)
@@ -33,11 +40,9 @@ test "a job that was worked out by hand" with scenarios {
     total         50.000  23.750
 
     """
-  with_tool(() => {
-    expect run_command("level") == CommandResult { stdout }
-    expect run_command("", input: small_job) == CommandResult { stdout }
-    expect run_command("-", input: small_job) == CommandResult { stdout }
-  })
+  expect cutfill("level") == CommandResult { stdout }
+  expect cutfill("", small_job) == CommandResult { stdout }
+  expect cutfill("-", small_job) == CommandResult { stdout }
 }
 
 test "misses are reported, and the rest of the road is still measured" with scenarios {
@@ -73,9 +78,7 @@ test "misses are reported, and the rest of the road is still measured" with scen
     cutfill: station 20000, right: the edge is outside the surveyed ground
 
     """
-  with_tool(() => {
-    expect run_command("", input: input) == CommandResult { exit_code: 1, stdout, stderr }
-  })
+  expect cutfill("", input) == CommandResult { exit_code: 1, stdout, stderr }
 }
 
 test "--exact rounds nothing" with scenarios {
@@ -100,58 +103,45 @@ test "--exact rounds nothing" with scenarios {
     total\t\t120005000/3\t40015000
 
     """
-  with_tool(() => {
-    expect run_command("--exact", input: input) == CommandResult { stdout }
-  })
+  expect cutfill("--exact", input) == CommandResult { stdout }
 }
 
 test "the tables, the misses and the exit code match the model" (seed: u32, scale: Scale)
     with scenarios {
   sites = draw_job(seed, scale)
-  with_tool(() => {
-    for (options, is_exact) in [("", false), ("--exact", true)] {
-      model.Output { stdout, stderr, exit_code } = model.run(sites, is_exact)
-      expect run_command(options, input: job_text(sites))
-        == CommandResult { exit_code, stdout, stderr }
-    }
-  })
+  for (options, is_exact) in [("", false), ("--exact", true)] {
+    model.Output { stdout, stderr, exit_code } = model.run(sites, is_exact)
+    expect cutfill(options, job_text(sites)) == CommandResult { exit_code, stdout, stderr }
+  }
 }
 
 test "a total is rounded once, and isn't the sum of rounded rows" with scenarios {
   // Each of the 100 stretches holds 0.08002 cubic meters, which prints as 0.080.
   input = flat_template + level_stations("0 flat", 10000, List.filled(101, 1))
-  with_tool(() => {
-    expect run_command("", input: input).stdout.ends_with(" 8.002  0.000\n")
-  })
+  expect cutfill("", input).stdout.ends_with(" 8.002  0.000\n")
 }
 
 test "there's no total if no stretch was measured" with scenarios {
-  with_tool(() => {
-    expect run_command("", input: flat_template + level_stations("0 flat", 10000, [1000])).stdout
-      .ends_with("-     -  a volume needs two stations\n")
-    expect run_command("", input: flat_template + level_stations("0 flat", 10000, [0, 9000])).stdout
-      .ends_with("-     -  INCOMPLETE: leaves out 1 of 1 stretch\n")
-  })
+  expect cutfill("", flat_template + level_stations("0 flat", 10000, [1000])).stdout
+    .ends_with("-     -  a volume needs two stations\n")
+  expect cutfill("", flat_template + level_stations("0 flat", 10000, [0, 9000])).stdout
+    .ends_with("-     -  INCOMPLETE: leaves out 1 of 1 stretch\n")
 }
 
 test "bad input prints no tables" with scenarios {
-  with_tool(() => {
-    expect run_command("x")
-      == CommandResult { exit_code: 2, stderr: "cutfill: \"x\": no such file or folder\n" }
-    expect run_command("", input: "")
-      == CommandResult { exit_code: 2, stderr: "cutfill: the job has no stations\n" }
-    expect run_command("", input: flat_template + level_stations("0 flat", 10000, [0]) + "station")
-      == CommandResult { exit_code: 2, stderr: "cutfill: line 9: expected 'station DISTANCE'\n" }
-  })
+  expect cutfill("x")
+    == CommandResult { exit_code: 2, stderr: "cutfill: \"x\": no such file or folder\n" }
+  expect cutfill("", "")
+    == CommandResult { exit_code: 2, stderr: "cutfill: the job has no stations\n" }
+  expect cutfill("", flat_template + level_stations("0 flat", 10000, [0]) + "station")
+    == CommandResult { exit_code: 2, stderr: "cutfill: line 9: expected 'station DISTANCE'\n" }
 }
 
 test "a mistake in the command line prints no tables" with scenarios {
   arguments = each("--round level", "level level")
-  with_tool(() => {
-    refusal = run_command(arguments)
-    expect refusal.exit_code == 2 and refusal.stdout == ""
-    expect refusal.stderr.starts_with("cutfill: ")
-  })
+  refusal = cutfill(arguments)
+  expect refusal.exit_code == 2 and refusal.stdout == ""
+  expect refusal.stderr.starts_with("cutfill: ")
 }
 
 test "a damaged job is refused or measured, and never panics" (position: u16, new_byte: u8?) {
@@ -189,12 +179,10 @@ test "a miss is still reported when the reader goes away" with scenarios {
 
 // Checks that --haul adds these tables, and changes nothing else.
 fn expect_plan(input: Str, added: Str, options: Str = "", exit_code: u8 = 0) {
-  with_tool(() => {
-    plain = run_command(options, input: input)
-    expect plain.exit_code == exit_code
-    expect run_command("--haul {options}", input: input)
-      == CommandResult { ..plain, stdout: "{plain.stdout}\n{added}" }
-  })
+  plain = cutfill(options, input)
+  expect plain.exit_code == exit_code
+  expect cutfill("--haul {options}", input)
+    == CommandResult { ..plain, stdout: "{plain.stdout}\n{added}" }
 }
 
 test "--haul plans the example, with soil that shrinks" with scenarios {
@@ -304,15 +292,12 @@ test "--haul wastes unfit soil, and borrows as late as it can" with scenarios {
     total             50000  360.000
 
     """
-  with_tool(() => {
-    plain = run_command("", input: input)
-    expect plain.exit_code == 0 and not plain.stdout.contains("unfit")
-    marked = plain.stdout
-      .replace(" 40000  9.000   0.000\n", " 40000  9.000   0.000  unfit\n")
-      .replace("100000  9.000   0.000\n", "100000  9.000   0.000  unfit\n")
-    expect run_command("--haul", input: input)
-      == CommandResult { ..plain, stdout: "{marked}\n{added}" }
-  })
+  plain = cutfill("", input)
+  expect plain.exit_code == 0 and not plain.stdout.contains("unfit")
+  marked = plain.stdout
+    .replace(" 40000  9.000   0.000\n", " 40000  9.000   0.000  unfit\n")
+    .replace("100000  9.000   0.000\n", "100000  9.000   0.000  unfit\n")
+  expect cutfill("--haul", input) == CommandResult { ..plain, stdout: "{marked}\n{added}" }
 }
 
 test "--haul plans each side of a missed station by itself" with scenarios {
@@ -393,9 +378,7 @@ test "a bad shrink is a mistake, with or without --haul" with scenarios {
   stderr = "cutfill: line 2: '100' isn't a whole percentage from -99 to 99\n"
   input =
     "reach 0\nshrink 100\n" + simple_template + level_stations("0 simple", 20000, [1000, -1000])
-  with_tool(() => {
-    expect run_command(options, input: input) == CommandResult { exit_code: 2, stderr }
-  })
+  expect cutfill(options, input) == CommandResult { exit_code: 2, stderr }
 }
 
 test "a plan matches the model, and its lines change nothing without --haul" (
@@ -403,15 +386,13 @@ test "a plan matches the model, and its lines change nothing without --haul" (
   scale: Scale,
 ) with scenarios {
   (sites, terms) = draw_haul_job(seed, scale)
-  with_tool(() => {
-    for options in ["", "--haul", "--haul --exact"] {
-      hauling: model.Hauling? = if options.contains("--haul") { terms } else { none }
-      model.Output { stdout, stderr, exit_code } =
-        model.run(sites, options.contains("--exact"), hauling)
-      expect run_command(options, input: terms_text(terms) + job_text(sites))
-        == CommandResult { exit_code, stdout, stderr }
-    }
-  })
+  for options in ["", "--haul", "--haul --exact"] {
+    hauling: model.Hauling? = if options.contains("--haul") { terms } else { none }
+    model.Output { stdout, stderr, exit_code } =
+      model.run(sites, options.contains("--exact"), hauling)
+    expect cutfill(options, terms_text(terms) + job_text(sites))
+      == CommandResult { exit_code, stdout, stderr }
+  }
 }
 
 test "on a fill, the slope runs straight down from the shoulder" with scenarios {
@@ -437,9 +418,7 @@ test "on a fill, the slope runs straight down from the shoulder" with scenarios 
     total         0.000  407.472
 
     """
-  with_tool(() => {
-    expect run_command("", input: input) == CommandResult { stdout }
-  })
+  expect cutfill("", input) == CommandResult { stdout }
 }
 
 test "each side of each station decides about its own ditch" with scenarios {
@@ -465,9 +444,7 @@ test "each side of each station decides about its own ditch" with scenarios {
     total         282.434  24.650
 
     """
-  with_tool(() => {
-    expect run_command("", input: input) == CommandResult { stdout }
-  })
+  expect cutfill("", input) == CommandResult { stdout }
 }
 
 test "a ditch is built whole until its lowest end clears the ground" with scenarios {
@@ -498,9 +475,7 @@ test "a ditch is built whole until its lowest end clears the ground" with scenar
     total         1.800  86.750
 
     """
-  with_tool(() => {
-    expect run_command("", input: input) == CommandResult { stdout }
-  })
+  expect cutfill("", input) == CommandResult { stdout }
 }
 
 test "a ditch that comes before a surface is always built" with scenarios {
@@ -529,9 +504,7 @@ test "a ditch that comes before a surface is always built" with scenarios {
     total\t\t0\t137500000000
 
     """
-  with_tool(() => {
-    expect run_command("--exact", input: input) == CommandResult { stdout }
-  })
+  expect cutfill("--exact", input) == CommandResult { stdout }
 }
 
 test "a slope that misses from the shoulder has the miss's remark alone" with scenarios {
@@ -560,9 +533,7 @@ test "a slope that misses from the shoulder has the miss's remark alone" with sc
     """
   stderr = "cutfill: station 0, right: the slope misses the surveyed ground\n"
     + "cutfill: station 10000, right: the edge is outside the surveyed ground\n"
-  with_tool(() => {
-    expect run_command("", input: input) == CommandResult { exit_code: 1, stdout, stderr }
-  })
+  expect cutfill("", input) == CommandResult { exit_code: 1, stdout, stderr }
 }
 
 test "a ditch's ends are compared with the ground exactly" with scenarios {
@@ -582,9 +553,7 @@ test "a ditch's ends are compared with the ground exactly" with scenarios {
     total\t\t-\t-\ta volume needs two stations
 
     """
-  with_tool(() => {
-    expect run_command("--exact", input: input) == CommandResult { stdout }
-  })
+  expect cutfill("--exact", input) == CommandResult { stdout }
 }
 
 test "--haul moves no soil for a ditch that's left out" with scenarios {
@@ -634,9 +603,7 @@ test "--haul moves no soil for a ditch that's left out" with scenarios {
     total             12333  75.000
 
     """
-  with_tool(() => {
-    expect run_command("--haul", input: input) == CommandResult { stdout }
-  })
+  expect cutfill("--haul", input) == CommandResult { stdout }
 }
 
 test "an incomplete plan warns that its waste and borrow may be too high" with scenarios {
@@ -684,12 +651,9 @@ test "a total of dashes has no waste or borrow to warn of" with scenarios {
 
 // Checks that the job is refused with this message, whatever the options.
 fn expect_mistake(input: Str, message: Str) {
-  with_tool(() => {
-    for options in ["", "--exact", "--haul"] {
-      expect run_command(options, input: input)
-        == CommandResult { exit_code: 2, stderr: "cutfill: {message}\n" }
-    }
-  })
+  for options in ["", "--exact", "--haul"] {
+    expect cutfill(options, input) == CommandResult { exit_code: 2, stderr: "cutfill: {message}\n" }
+  }
 }
 
 test "a # in a name is refused, and doesn't hide the right side's template" with scenarios {
@@ -740,10 +704,8 @@ test "a plan shows that an unfit line marks the station above it" with scenarios
     total             20000  31.725
 
     """
-  with_tool(() => {
-    expect run_command("--haul", input: input) == CommandResult { stdout }
-    expect run_command("", input: input) == run_command("", input: example.utf8_lossy())
-  })
+  expect cutfill("--haul", input) == CommandResult { stdout }
+  expect cutfill("", input) == cutfill("", example.utf8_lossy())
 }
 
 test "an unfit station is marked even if it has no areas, or no cut" with scenarios {
@@ -797,10 +759,7 @@ test "an unfit station is marked even if it has no areas, or no cut" with scenar
 
     """
   stderr = "cutfill: station 40000, right: the edge is outside the surveyed ground\n"
-  with_tool(() => {
-    expect run_command("--exact --haul", input: input)
-      == CommandResult { exit_code: 1, stdout, stderr }
-  })
+  expect cutfill("--exact --haul", input) == CommandResult { exit_code: 1, stdout, stderr }
 }
 
 test "a comment can't swallow the point that an editor shows below it" with scenarios {
@@ -842,7 +801,5 @@ test "a ditch is left out in a cut too, in a job that's odd but has no mistake" 
     total        -     -  a volume needs two stations
 
     """
-  with_tool(() => {
-    expect run_command("", input: input) == CommandResult { stdout }
-  })
+  expect cutfill("", input) == CommandResult { stdout }
 }

@@ -2,9 +2,16 @@ import ./job
 import ./model { Hauling, Side, Site }
 import ./random_jobs { Scale, draw_haul_job, draw_job, job_text, terms_text }
 
+// Writes the job out, reads it back and measures it.
+fn measure_job(sites: [Site], hauling: Hauling? = none) -> (List<Section>, Terms) {
+  heading = hauling.map(terms_text) else ""
+  given = job.parse(heading + job_text(sites))
+  (given.stations.map(sections.measure), given.terms)
+}
+
 test "the exact and the rounded tables match the model" (seed: u32, scale: Scale) {
   sites = draw_job(seed, scale)
-  road = job.parse(job_text(sites)).stations.map(station => sections.measure(station))
+  (road, _) = measure_job(sites)
   expect tables(road, :exact) == model.run(sites, is_exact: true).stdout
   expect tables(road, :rounded) == model.run(sites, is_exact: false).stdout
 }
@@ -21,7 +28,7 @@ test "the tables match the model at the limits of every length" {
     ground: [(-far, end), (far, -end)],
   })
 
-  road = job.parse(job_text(sites)).stations.map(station => sections.measure(station))
+  (road, _) = measure_job(sites)
   expect misses(road).is_empty()
   notation = each(Notation.all)
   expect tables(road, notation) == model.run(sites, is_exact: notation is :exact).stdout
@@ -66,21 +73,19 @@ test "a plan matches the model on the longest road" {
       ground: [(-9, height), (9, height)],
     }
   )
-  terms = Hauling { shrink: each(-99, 0, 99), reach: each(none, far) }
-  given = job.parse(terms_text(terms) + job_text(sites))
-  road = given.stations.map(station => sections.measure(station))
-  expect tables(road, :exact, given.terms) == model.run(sites, true, terms).stdout
+  hauling = Hauling { shrink: each(-99, 0, 99), reach: each(none, far) }
+  (road, terms) = measure_job(sites, hauling)
+  expect tables(road, :exact, terms) == model.run(sites, true, hauling).stdout
 }
 
 test "many of the drawn plans haul both ways, and many are cut short by the reach" {
   var both_ways = 0, limited = 0
   for seed in 0..100 {
-    (sites, terms) = draw_haul_job(u32(seed), :tiny)
-    given = job.parse(terms_text(terms) + job_text(sites))
-    road = given.stations.map(station => sections.measure(station))
-    hauls = plans.plan(road, given.terms).hauls
+    (sites, hauling) = draw_haul_job(u32(seed), :tiny)
+    (road, terms) = measure_job(sites, hauling)
+    hauls = plans.plan(road, terms).hauls
     if 0 < hauls.count(haul => haul.dug < haul.placed) < hauls.size { both_ways += 1 }
-    if hauls != plans.plan(road, Terms { ..given.terms, reach: none }).hauls { limited += 1 }
+    if hauls != plans.plan(road, Terms { ..terms, reach: none }).hauls { limited += 1 }
   }
 
   expect both_ways >= 10 and limited >= 10
