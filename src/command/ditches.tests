@@ -185,21 +185,18 @@ test "--haul moves no soil for a ditch that's left out" with scenarios {
   expect cutfill("--haul", input) == CommandResult { stdout }
 }
 
-test "a ditch is left out in a cut too, in a job that's odd but has no mistake" with scenarios {
-  input = "#lot#2, by Ås farm\ntemplate wall\t#type#2\nsurface 3600 -72\n"
-    + "cut 1:999999999.999999999\nfill 3:1\n"
-    + ditched_template
-    + "station 0\nroad 100000 wall ditched\nunfit\nground -20000 101000\nground 5500 101000\n"
-    + "ground 6600 99400\nground 7200 99000\nground 20000 98000"
+test "a ditch is left out even if its shoulder is in a cut" with scenarios {
+  bank = [(-20000, 101000), (5500, 101000), (6600, 99400), (7200, 99000), (20000, 98000)]
+  input = ditched_template + station(0, "100000 ditched", bank)
   stdout = """
     Stakes (mm)
     station  side   slope  offset  elevation
-          0  left   cut      3600     101000
+          0  left   cut      9555     101000
           0  right  cut      5808     100552  ditch left out
 
     Areas (m2)
-    station    cut   fill
-          0  9.496  0.000
+    station     cut   fill
+          0  16.023  0.000
 
     Volumes (m3)
      from  to  cut  fill

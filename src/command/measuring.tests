@@ -1,7 +1,7 @@
 // The stakes, areas and volumes that the command prints.
 import server/scenarios { CommandResult }
 import ../main { cutfill }
-import ../sample_jobs { flat_template, level_stations }
+import ../sample_jobs { flat_template, level, level_stations, station }
 
 test "a job that was worked out by hand" with scenarios {
   input = flat_template + level_stations("0 flat", 10000, [1000, -500])
@@ -63,4 +63,25 @@ test "there's no total if no stretch was measured" with scenarios {
     .ends_with("-     -  a volume needs two stations\n")
   expect cutfill("", flat_template + level_stations("0 flat", 10000, [0, 9000])).stdout
     .ends_with("-     -  INCOMPLETE: leaves out 1 of 1 stretch\n")
+}
+
+test "a slope that's all but upright is staked at the edge" with scenarios {
+  input = "template wall\nsurface 3600 -72\ncut 1:999999999.999999999\nfill 3:1\n"
+    + station(0, "100000 wall", level(101000))
+  stdout = """
+    Stakes (mm)
+    station  side   slope  offset  elevation
+          0  left   cut      3600     101000
+          0  right  cut      3600     101000
+
+    Areas (m2)
+    station    cut   fill
+          0  7.459  0.000
+
+    Volumes (m3)
+     from  to  cut  fill
+    total        -     -  a volume needs two stations
+
+    """
+  expect cutfill("", input) == CommandResult { stdout }
 }

@@ -67,3 +67,14 @@ test "a damaged job is refused or measured, and never panics" (position: u16, ne
   expect report.tables(road, :rounded).contains("total")
   expect report.tables(road, :rounded, given.terms).contains("Hauls")
 }
+
+test "a comment may hold a # of its own, and letters that aren't ASCII" with scenarios {
+  rest = "surface 3600 -72\ncut 1:1\nfill 3:1\n" + station(0, "0 wall", level(1000))
+  expect cutfill("", "#lot#2, by Ås farm\ntemplate wall\t#type#2\n" + rest)
+    == CommandResult { stdout: cutfill("", "template wall\n" + rest).stdout }
+}
+
+test "the last line needs no line ending" with scenarios {
+  input = flat_template + station(0, "0 flat", level(1000))
+  expect cutfill("", input.trim_end()) == CommandResult { stdout: cutfill("", input).stdout }
+}

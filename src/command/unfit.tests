@@ -140,3 +140,9 @@ test "an unfit station is marked even if it has no areas, or no cut" with scenar
   stderr = "cutfill: station 40000, right: the edge is outside the surveyed ground\n"
   expect cutfill("--exact --haul", input) == CommandResult { exit_code: 1, stdout, stderr }
 }
+
+test "an unfit station isn't marked without --haul" with scenarios {
+  unmarked = cutfill("", simple_template + station(0, "0 simple", level(1000)))
+  expect cutfill("", simple_template + station(0, "0 simple", level(1000), is_unfit: true))
+    == CommandResult { stdout: unmarked.stdout }
+}
