@@ -286,3 +286,17 @@ test "mistakes in unfit" {
   expect with_line(7, "station 0\nunfit clay") == "8: expected 'unfit'"
   expect with_line(7, "station 0\nunfit\nunfit") == "9: this station is already marked 'unfit'"
 }
+
+test "of a bad comment and an unknown word, the earlier is reported" {
+  expect with_heading("grund\nreach 0#").starts_with("1: 'grund' isn't one of")
+  expect with_heading("reach 0#\ngrund").starts_with("1: a '#' can't be part of a word")
+}
+
+test "which mistake is reported if a line is both repeated and wrong" {
+  expect with_heading("reach -1\nreach 0") == "1: a reach can't be negative"
+  expect with_heading("reach 0\nreach -1") == "2: this job already has a 'reach' line"
+  expect with_heading("shrink 0\nreach -1\nshrink 0") == "2: a reach can't be negative"
+  expect with_line(4, "cut 2\ncut 1:1") == "5: this template already has a 'cut' line"
+  expect with_line(7, "station 0\nunfit clay\nunfit") == "8: expected 'unfit'"
+  expect with_line(7, "station 0\nunfit\nunfit clay") == "9: this station is already marked 'unfit'"
+}

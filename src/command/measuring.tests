@@ -1,7 +1,7 @@
 // The stakes, areas and volumes that the command prints.
 import server/scenarios { CommandResult }
 import ../main { cutfill }
-import ../sample_jobs { flat_template, level, level_stations, station }
+import ../sample_jobs { flat_template, level, level_stations, simple_template, station }
 
 test "a job that was worked out by hand" with scenarios {
   input = flat_template + level_stations("0 flat", 10000, [1000, -500])
@@ -81,6 +81,40 @@ test "a slope that's all but upright is staked at the edge" with scenarios {
     Volumes (m3)
      from  to  cut  fill
     total        -     -  a volume needs two stations
+
+    """
+  expect cutfill("", input) == CommandResult { stdout }
+}
+
+test "a tie rounds away from zero, and an edge on the ground is its own stake" with scenarios {
+  ridge = [
+    (-4001, -1001),
+    (-4000, -1000),
+    (-3999, -999),
+    (3999, -999),
+    (4000, -1000),
+    (4001, -1001),
+  ]
+  input = simple_template
+    + station(0, "-1001 simple", ridge)
+    + station(10000, "-1001 simple", [(-9000, -1001), (9000, -1001)])
+  stdout = """
+    Stakes (mm)
+    station  side   slope  offset  elevation
+          0  left   cut      4001      -1001
+          0  right  cut      4001      -1001
+      10000  left   none     4000      -1001
+      10000  right  none     4000      -1001
+
+    Areas (m2)
+    station    cut   fill
+          0  0.016  0.000
+      10000  0.000  0.000
+
+    Volumes (m3)
+     from     to    cut   fill
+        0  10000  0.080  0.000
+    total         0.080  0.000
 
     """
   expect cutfill("", input) == CommandResult { stdout }

@@ -142,3 +142,26 @@ test "a total of dashes has no waste or borrow to warn of" with scenarios {
     """
   expect_plan(input, added, exit_code: 1)
 }
+
+test "a side misses if its ditch is left out and its shoulder wasn't surveyed" with scenarios {
+  input = "template t\nsurface 4000 0\nditch 1000 -500\nditch 1000 0\ncut 1:1\nfill 1:1\n"
+    + station(0, "1000 t", [(4500, 0), (20000, 0)])
+  stdout = """
+    Stakes (mm)
+    station  side   slope  offset  elevation
+          0  left   -           -          -  the edge is outside the surveyed ground
+          0  right  -           -          -  the edge is outside the surveyed ground
+
+    Areas (m2)
+    station  cut  fill
+          0    -     -
+
+    Volumes (m3)
+     from  to  cut  fill
+    total        -     -  a volume needs two stations
+
+    """
+  stderr = "cutfill: station 0, left: the edge is outside the surveyed ground\n"
+    + "cutfill: station 0, right: the edge is outside the surveyed ground\n"
+  expect cutfill("", input) == CommandResult { exit_code: 1, stdout, stderr }
+}

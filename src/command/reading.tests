@@ -78,3 +78,43 @@ test "the last line needs no line ending" with scenarios {
   input = flat_template + station(0, "0 flat", level(1000))
   expect cutfill("", input.trim_end()) == CommandResult { stdout: cutfill("", input).stdout }
 }
+
+test "a job may mix its line endings and spacing, after a byte order mark" with scenarios {
+  input = "\u{feff}template  curbed\r\nsurface\t3000\t0\rsurface  0  200\nsurface\t1000\t0\r\n"
+    + "cut  20e-1:1\rfill\t3:1\n"
+    + "station  -10000\r\nroad\t0\tcurbed\rground  -7000  -800\nground\t-4000\t100\r\n"
+    + "ground  4000  100\rground\t7000\t-800\nground  8000  -3000\r\nground\t30000\t-3000\r"
+    + "station  5000\nroad\t0\tcurbed\r\nground  -9000  1200\rground\t9000\t1200"
+  stdout = """
+    Stakes (mm)
+    station  side   slope  offset  elevation
+     -10000  left   fill     7000       -800
+     -10000  right  fill     7000       -800
+       5000  left   cut      6000       1200
+       5000  right  cut      6000       1200
+
+    Areas (m2)
+    station     cut   fill
+     -10000   0.600  0.500
+       5000  11.200  0.000
+
+    Volumes (m3)
+      from    to     cut   fill
+    -10000  5000  88.500  3.750
+     total        88.500  3.750
+
+    """
+  expect cutfill("-", input) == CommandResult { stdout }
+}
+
+test "a second unfit line is refused" with scenarios {
+  input = simple_template
+    + "station 0\nroad 0 simple\nunfit\nunfit\nground -20000 1000\nground 20000 1000\n"
+  expect_mistake(input, "line 8: this station is already marked 'unfit'")
+}
+
+test "an unknown word is reported ahead of a misplaced line above it" with scenarios {
+  input = simple_template + "shrink 15\n" + station(0, "0 simple", level(1000)) + "grund 30000 0\n"
+  keywords = "template, surface, ditch, cut, fill, station, road, ground, unfit, shrink, reach"
+  expect_mistake(input, "line 10: 'grund' isn't one of {keywords}")
+}

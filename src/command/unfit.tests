@@ -146,3 +146,31 @@ test "an unfit station isn't marked without --haul" with scenarios {
   expect cutfill("", simple_template + station(0, "0 simple", level(1000), is_unfit: true))
     == CommandResult { stdout: unmarked.stdout }
 }
+
+test "a single station is marked, though there's nothing to plan" with scenarios {
+  input = simple_template + station(0, "0 simple", level(1000), is_unfit: true)
+  stdout = """
+    Stakes (mm)
+    station  side   slope  offset  elevation
+          0  left   cut      5000       1000
+          0  right  cut      5000       1000
+
+    Areas (m2)
+    station    cut   fill
+          0  9.000  0.000  unfit
+
+    Volumes (m3)
+     from  to  cut  fill
+    total        -     -  a volume needs two stations
+
+    Balance (m3)
+     from  to  kept  sent  received  waste  borrow
+    total         -     -         -      -       -  a volume needs two stations
+
+    Hauls (m3)
+      dug  placed  distance  volume
+    total                 -       -  a volume needs two stations
+
+    """
+  expect cutfill("--haul", input) == CommandResult { stdout }
+}
