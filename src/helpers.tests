@@ -1,5 +1,6 @@
 // Short ways to write the values that tests need.
 import big { Integer }
+import random
 import ./earthwork { Earthwork }
 import ./fraction { Fraction }
 import ./geometry { Point }
@@ -60,3 +61,5 @@ pub fn even_lots(surpluses: [Int?]) -> List<Lot> {
 pub fn haul(dug: Size, placed: Size, grains: Int) -> Haul {
   Haul { dug, placed, volume: Integer.from_int(grains) }
 }
+
+pub fn pick(edit rng: random.Rng, choices: [Str]) -> Text { choices[rng.below(choices.size)] }
