@@ -83,10 +83,7 @@ fn read_statements(input: [u8]) -> List<Statement> {
 fn read_terms(statements: [Statement]) -> Terms {
   var terms = Terms {}
   for at, statement in statements {
-    if statements[..at].any(earlier => earlier.keyword == statement.keyword) {
-      fail statement.mistake("this job already has a '{statement.keyword.name}' line")
-    }
-
+    refuse_repeat(statement.keyword, statements[..at + 1], "job")
     if statement.keyword is :shrink {
       terms.shrink = statement.shrink()
     } else {
@@ -136,13 +133,9 @@ fn add_station(
 }
 
 fn is_marked_unfit(body: [Statement]) -> Bool {
-  marks = body.filter(statement => statement.keyword is :unfit)
-  first = marks.first() else return false
-  if not first.operands.is_empty() { fail first.wrong_operands() }
-  if marks.get(1) is some(second) {
-    fail second.mistake("this station is already marked 'unfit'")
-  }
-
+  mark = body.first_where(statement => statement.keyword is :unfit) else return false
+  if not mark.operands.is_empty() { fail mark.wrong_operands() }
+  refuse_repeat(:unfit, body, "station")
   true
 }
 
@@ -178,11 +171,18 @@ fn allow_only(allowed: [Keyword], head: Statement, body: [Statement]) {
 }
 
 fn exactly_one(keyword: Keyword, head: Statement, body: [Statement]) -> Statement {
-  match body.filter(statement => statement.keyword == keyword) {
-    [] => fail head.lacks(keyword)
-    [statement] => statement
-    [_, second, ..] =>
-      fail second.mistake("this {head.keyword.name} already has a '{keyword.name}' line")
+  refuse_repeat(keyword, body, head.keyword.name)
+  body.first_where(statement => statement.keyword == keyword) else fail head.lacks(keyword)
+}
+
+// Fails at the second statement with this keyword, if there is one. `owner` is what they belong to.
+fn refuse_repeat(keyword: Keyword, statements: [Statement], owner: Str) {
+  if statements.filter(statement => statement.keyword == keyword) is [_, second, ..] {
+    if keyword is :unfit {
+      fail second.mistake("this {owner} is already marked 'unfit'")
+    }
+
+    fail second.mistake("this {owner} already has a '{keyword.name}' line")
   }
 }
 
@@ -216,6 +216,8 @@ type RatioTerm = NinePlaces where 0 < it < 1_000_000_000
 fn Statement.slope(self) -> Slope {
   [word] = @operands else fail @wrong_operands()
   (run_word, some(height_word)) = word.cut(':') else fail @wrong_operands()
+
+  // `units` counts billionths. That scales both numbers alike, and only their ratio matters.
   Slope { run: @ratio_term(run_word).units, height: @ratio_term(height_word).units }
 }
 
