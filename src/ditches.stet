@@ -2,31 +2,31 @@
 import ./geometry { Point }
 import ./ground { Ground }
 import ./stakes
-import ./templates { HalfRoad }
+import ./templates { LaidSide }
 
 // Whether there's a ditch, and each of its pieces ends where the ground would need filling.
-pub spec fn stands_above(half: HalfRoad, ground: Ground) -> Bool {
-  half.shoulder_at < half.corners.size - 1 and every at in half.shoulder_at + 1..half.corners.size {
-    stakes.is_needed(:fill, ground, half.corners[at])
+pub spec fn stands_above(side: LaidSide, ground: Ground) -> Bool {
+  side.shoulder_at < side.corners.size - 1 and every at in side.shoulder_at + 1..side.corners.size {
+    stakes.is_needed(:fill, ground, side.corners[at])
   }
 }
 
-pub spec fn as_built(half: HalfRoad, ground: Ground) -> HalfRoad {
+pub spec fn as_built(side: LaidSide, ground: Ground) -> LaidSide {
   // No surface is ever lost or moved, and no ditch is built in part.
-  claim result.corners == half.corners or result.corners == half.corners[..half.shoulder_at + 1]
+  claim result.corners == side.corners or result.corners == side.corners[..side.shoulder_at + 1]
 
-  if stands_above(half, ground) { half.without_ditch() } else { half }
+  if stands_above(side, ground) { side.without_ditch() } else { side }
 }
 
-pub fn is_left_out(half: HalfRoad, ground: Ground) -> Bool {
-  claim result == stands_above(half, ground)
+pub fn is_left_out(side: LaidSide, ground: Ground) -> Bool {
+  claim result == stands_above(side, ground)
 
   // A ditch is never dropped if one of its ends has to be dug, or on a guess about unknown ground.
-  claim every end in half.corners[half.shoulder_at + 1..] {
+  claim every end in side.corners[side.shoulder_at + 1..] {
     if stakes.is_needed(:cut, ground, end) or not ground.covers(end.offset) { not result }
   }
 
-  ditch = half.ditch()
+  ditch = side.ditch()
   not ditch.is_empty() and ditch.all(end => is_above(end, ground))
 }
 

@@ -1,8 +1,8 @@
-import ./helpers { half_road, profile }
+import ./helpers { laid_side, profile }
 
 // The shoulder is at (10, 0), and the ditch's pieces end at (14, -4) and (18, 0).
 fn is_left_out_on(earth: [(Int, Int)]) -> Bool {
-  is_left_out(half_road([(10, 0), (4, -4), (4, 4)]), profile(earth))
+  is_left_out(laid_side([(10, 0), (4, -4), (4, 4)]), profile(earth))
 }
 
 test "a ditch is built if any of its pieces ends on the ground or below it" {
@@ -28,5 +28,5 @@ test "neither the shoulder nor the middle of a piece counts" {
 }
 
 test "a side with no ditch has none to leave out" {
-  expect not is_left_out(half_road([(10, 0)]), profile([(0, -5), (30, -5)]))
+  expect not is_left_out(laid_side([(10, 0)]), profile([(0, -5), (30, -5)]))
 }

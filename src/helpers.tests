@@ -6,10 +6,10 @@ import ./fraction { Fraction }
 import ./geometry { Point }
 import ./ground { Ground }
 import ./hauls { Haul }
-import ./sections { Section, HalfSection }
+import ./sections { Section, MeasuredSide }
 import ./soil { Lot, Soil }
 import ./stakes { Slope, Slopes }
-import ./templates { HalfRoad, Piece, Template }
+import ./templates { LaidSide, Piece, Template }
 
 pub fn point(offset: Int, elevation: Int) -> Point { Point { offset, elevation } }
 
@@ -29,12 +29,12 @@ pub fn template(pieces: [(Int, Int)]) -> Template {
   }
 }
 
-pub fn half_road(pieces: [(Int, Int)]) -> HalfRoad {
+pub fn laid_side(pieces: [(Int, Int)]) -> LaidSide {
   template(pieces).lay(0) else panic("it's small")
 }
 
 pub fn missed(distance: Int) -> Section {
-  side = HalfSection { outcome: :edge_not_surveyed, is_ditch_left_out: false }
+  side = MeasuredSide { outcome: :edge_not_surveyed, is_ditch_left_out: false }
   Section { distance, left: side, right: side, areas: none }
 }
 

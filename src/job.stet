@@ -6,7 +6,7 @@ import ./lines
 import ./sections { Station }
 import ./soil { Shrink, Terms }
 import ./stakes { Slope, Slopes }
-import ./templates { HalfRoad, Piece, PieceKind, Template }
+import ./templates { LaidSide, Piece, PieceKind, Template }
 
 pub data Job { terms: Terms, stations: List<Station> }
 pub data Mistake { line: Int?, message: Text }
@@ -127,7 +127,7 @@ fn add_station(
   }
 
   allow_only([:road, :ground, :unfit], head, body)
-  (left, right) = exactly_one(:road, head, body).halves(known)
+  (left, right) = exactly_one(:road, head, body).sides(known)
   ground = read_ground(head, body)
   stations.push(Station { distance, left, right, ground, is_unfit: is_marked_unfit(body) })
 }
@@ -229,7 +229,7 @@ fn Statement.ratio_term(self, word: Str) -> RatioTerm {
 }
 
 // Returns the left side and the right.
-fn Statement.halves(self, known: Map<Text, Template>) -> (HalfRoad, HalfRoad) {
+fn Statement.sides(self, known: Map<Text, Template>) -> (LaidSide, LaidSide) {
   (word, left, right) = match @operands {
     [first, both] => (first, both, both)
     [first, second, third] => (first, second, third)
@@ -237,15 +237,15 @@ fn Statement.halves(self, known: Map<Text, Template>) -> (HalfRoad, HalfRoad) {
   }
 
   elevation = @millimeters(word)
-  (@half_road(known, left, elevation), @half_road(known, right, elevation))
+  (@laid_side(known, left, elevation), @laid_side(known, right, elevation))
 }
 
-fn Statement.half_road(
+fn Statement.laid_side(
   self,
   known: Map<Text, Template>,
   name: Str,
   elevation: Millimeters,
-) -> HalfRoad {
+) -> LaidSide {
   template = known.get(name) else fail @mistake("no template named '{name}' comes before this line")
   template.lay(elevation) else fail @mistake("'{name}' reaches too far for 64-bit millimeters")
 }

@@ -4,7 +4,7 @@ import unicode
 import ./earthwork { Earthwork }
 import ./fraction { Fraction }
 import ./plans { Balance, Plan }
-import ./sections { Section, HalfSection }
+import ./sections { Section, MeasuredSide }
 import ./soil { Terms }
 import ./stakes { Outcome, Work }
 import ./volumes
@@ -82,7 +82,7 @@ fn stake_table(road: [Section], notation: Notation) -> Text {
   "Stakes (mm)\n" + layout(rows, [:right, :left, :left, :right, :right], notation)
 }
 
-fn stake_row(distance: Int, name: Str, side: HalfSection, notation: Notation) -> List<Text> {
+fn stake_row(distance: Int, name: Str, side: MeasuredSide, notation: Notation) -> List<Text> {
   var row: List<Text> = ["{distance}", name]
   row.append(match side.outcome {
     :staked(stake) => [

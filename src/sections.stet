@@ -7,24 +7,24 @@ import ./ground { Ground }
 import ./paths { Position }
 import ./rational
 import ./stakes { Outcome, Stake }
-import ./templates { HalfRoad }
+import ./templates { LaidSide }
 
 // `distance` is measured along the road. An unfit station's cut can't be used as fill.
 pub data Station {
   distance: Millimeters,
-  left: HalfRoad,
-  right: HalfRoad,
+  left: LaidSide,
+  right: LaidSide,
   ground: Ground,
   is_unfit: Bool = false,
 }
 
 // On both sides, a stake's offset is measured outward from the centerline.
-pub data HalfSection { outcome: Outcome, is_ditch_left_out: Bool }
+pub data MeasuredSide { outcome: Outcome, is_ditch_left_out: Bool }
 
 pub data Section {
   distance: Millimeters,
-  left: HalfSection,
-  right: HalfSection,
+  left: MeasuredSide,
+  right: MeasuredSide,
   areas: Earthwork?,
   is_unfit: Bool = false,
 }
@@ -79,8 +79,8 @@ pub fn measure(station: Station) -> Section {
     proof staked_side_is_surveyed(left_ground, left_road, left_stake)
     proof staked_side_is_surveyed(station.ground, right_road, right_stake)
     section.areas = earthwork.total([
-      half_areas(left_ground, left_road, left_stake),
-      half_areas(station.ground, right_road, right_stake),
+      side_areas(left_ground, left_road, left_stake),
+      side_areas(station.ground, right_road, right_stake),
     ])
   }
 
@@ -88,7 +88,7 @@ pub fn measure(station: Station) -> Section {
 }
 
 // Returns what's built of the template, and how that's staked.
-fn build_side(ground: Ground, laid: HalfRoad) -> (HalfRoad, HalfSection) {
+fn build_side(ground: Ground, laid: LaidSide) -> (LaidSide, MeasuredSide) {
   claim result.0 == ditches.as_built(laid, ground)
   claim result.1.is_ditch_left_out == ditches.stands_above(laid, ground)
   claim is_correct_for(result.0, ground, result.1.outcome)
@@ -96,32 +96,32 @@ fn build_side(ground: Ground, laid: HalfRoad) -> (HalfRoad, HalfSection) {
   is_ditch_left_out = ditches.is_left_out(laid, ground)
   built = if is_ditch_left_out { laid.without_ditch() } else { laid }
   outcome = stakes.find(ground, built.edge(), built.slopes)
-  (built, HalfSection { outcome, is_ditch_left_out })
+  (built, MeasuredSide { outcome, is_ditch_left_out })
 }
 
-fn half_areas(ground: Ground, half: HalfRoad, stake: Stake) -> Earthwork {
-  proved require areas.is_surveyed(ground.path(), road_path(half, stake))
+fn side_areas(ground: Ground, side: LaidSide, stake: Stake) -> Earthwork {
+  proved require areas.is_surveyed(ground.path(), road_path(side, stake))
   claim every kind: Kind {
-    result.amount(kind) == areas.enclosed(kind, ground.path(), road_path(half, stake))
+    result.amount(kind) == areas.enclosed(kind, ground.path(), road_path(side, stake))
   }
 
-  var outline = half.corners.map(corner => corner.exact())
+  var outline = side.corners.map(corner => corner.exact())
   outline.push(stake.position)
-  prove outline.map(corner => corner.value()) == road_path(half, stake)
+  prove outline.map(corner => corner.value()) == road_path(side, stake)
   areas.between(ground, outline)
 }
 
-spec fn is_correct_for(half: HalfRoad, ground: Ground, outcome: Outcome) -> Bool {
-  stakes.is_correct(outcome, ground, half.edge(), half.slopes)
+spec fn is_correct_for(side: LaidSide, ground: Ground, outcome: Outcome) -> Bool {
+  stakes.is_correct(outcome, ground, side.edge(), side.slopes)
 }
 
 // One side of the finished road, from the centerline out to its stake.
-spec fn road_path(half: HalfRoad, stake: Stake) -> [Position] {
-  half.corners.map(corner => corner.value()) + [stake.position.value()]
+spec fn road_path(side: LaidSide, stake: Stake) -> [Position] {
+  side.corners.map(corner => corner.value()) + [stake.position.value()]
 }
 
-spec fn is_measured_to_stake(ground: Ground, half: HalfRoad, stake: Stake) -> Bool {
-  road = road_path(half, stake)
+spec fn is_measured_to_stake(ground: Ground, side: LaidSide, stake: Stake) -> Bool {
+  road = road_path(side, stake)
   road[0].offset == rational.whole(0)
     and road[road.size - 1] == stake.position.value()
     and areas.is_surveyed(ground.path(), road)
@@ -129,23 +129,23 @@ spec fn is_measured_to_stake(ground: Ground, half: HalfRoad, stake: Stake) -> Bo
 }
 
 // The survey reaches back to the centerline whenever the other side is staked too.
-proof fn staked_side_is_surveyed(ground: Ground, half: HalfRoad, stake: Stake) {
-  require is_correct_for(half, ground, :staked(stake))
+proof fn staked_side_is_surveyed(ground: Ground, side: LaidSide, stake: Stake) {
+  require is_correct_for(side, ground, :staked(stake))
   claim ground.points[ground.points.size - 1].offset >= 0
-  claim if ground.points[0].offset <= 0 { is_measured_to_stake(ground, half, stake) }
+  claim if ground.points[0].offset <= 0 { is_measured_to_stake(ground, side, stake) }
 
   offset = stake.position.offset
   last = ground.points[ground.points.size - 1]
-  prove half.edge().offset * offset.bottom() <= offset.top() <= last.offset * offset.bottom()
-  rational.ratios_compare(offset.top(), offset.bottom(), half.edge().offset, 1)
+  prove side.edge().offset * offset.bottom() <= offset.top() <= last.offset * offset.bottom()
+  rational.ratios_compare(offset.top(), offset.bottom(), side.edge().offset, 1)
   rational.ratios_compare(last.offset, 1, offset.top(), offset.bottom())
-  prove every corner in half.corners {
-    corner.value().offset.is_at_most(half.edge().value().offset)
+  prove every corner in side.corners {
+    corner.value().offset.is_at_most(side.edge().value().offset)
   }
 
-  prove paths.runs_rightward(road_path(half, stake))
+  prove paths.runs_rightward(road_path(side, stake))
   if ground.points[0].offset <= 0 {
-    areas.strips_tile_the_road(ground.path(), road_path(half, stake))
+    areas.strips_tile_the_road(ground.path(), road_path(side, stake))
   }
 }
 

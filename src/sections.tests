@@ -1,4 +1,4 @@
-import ./helpers { half_road, profile, template }
+import ./helpers { laid_side, profile, template }
 
 fn describe(outcome: Outcome) -> Text {
   :staked(stake) = outcome else return "no stake"
@@ -8,8 +8,8 @@ fn describe(outcome: Outcome) -> Text {
 fn summary(left: [(Int, Int)], right: [(Int, Int)], earth: [(Int, Int)]) -> Text {
   section = measure(Station {
     distance: 0,
-    left: half_road(left),
-    right: half_road(right),
+    left: laid_side(left),
+    right: laid_side(right),
     ground: profile(earth),
   })
 

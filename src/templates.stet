@@ -8,8 +8,8 @@ pub type PieceKind = surface | ditch
 pub data Piece { kind: PieceKind, width: Millimeters, rise: Millimeters } where width >= 0
 pub data Template { pieces: List<Piece>, slopes: Slopes }
 
-// A template at a station's elevation. Its offsets are measured outward on either side.
-pub type HalfRoad {
+// One side of a station: its template, laid at the road's elevation. Offsets are measured outward.
+pub type LaidSide {
   pub readonly corners: List<Point>,
   pub readonly shoulder_at: Size,  // The corner where the last surface piece ends.
   pub readonly slopes: Slopes,
@@ -20,38 +20,38 @@ pub type HalfRoad {
     every inner in 0..outer { @corners[inner].offset <= @corners[outer].offset }
   }
 
-pub fn HalfRoad.edge(self) -> Point { @corners[@corners.size - 1] }
+pub fn LaidSide.edge(self) -> Point { @corners[@corners.size - 1] }
 
 // The outer end of each piece beyond the shoulder.
-pub fn HalfRoad.ditch(self) -> [Point] { @corners[@shoulder_at + 1..] }
+pub fn LaidSide.ditch(self) -> [Point] { @corners[@shoulder_at + 1..] }
 
-pub fn HalfRoad.without_ditch(self) -> HalfRoad {
+pub fn LaidSide.without_ditch(self) -> LaidSide {
   claim result.corners == @corners[..@shoulder_at + 1] and result.slopes == @slopes
 
-  HalfRoad { corners: @corners[..@shoulder_at + 1], shoulder_at: @shoulder_at, slopes: @slopes }
+  LaidSide { corners: @corners[..@shoulder_at + 1], shoulder_at: @shoulder_at, slopes: @slopes }
 }
 
 // Returns none if a corner would be too far away for Millimeters to hold.
-pub fn Template.lay(self, centerline_elevation: Millimeters) -> HalfRoad? {
-  claim if result is some(half) {
-    half.slopes == @slopes
-      and half.edge().offset == width_of(@pieces)
-      and half.edge().elevation == centerline_elevation + rise_of(@pieces)
+pub fn Template.lay(self, centerline_elevation: Millimeters) -> LaidSide? {
+  claim if result is some(side) {
+    side.slopes == @slopes
+      and side.edge().offset == width_of(@pieces)
+      and side.edge().elevation == centerline_elevation + rise_of(@pieces)
   }
 
   // Each corner is where the pieces before it end.
-  claim if result is some(half) {
-    half.corners.size == @pieces.size + 1 and every at, laid in half.corners {
+  claim if result is some(side) {
+    side.corners.size == @pieces.size + 1 and every at, laid in side.corners {
       laid.offset == width_of(@pieces[..at])
         and laid.elevation == centerline_elevation + rise_of(@pieces[..at])
     }
   }
 
   // The shoulder ends a surface piece, and only ditch pieces come after it.
-  claim if result is some(half) {
-    half.shoulder_at > 0
-      and @pieces[half.shoulder_at - 1].kind is :surface
-      and every at in half.shoulder_at..@pieces.size { @pieces[at].kind is :ditch }
+  claim if result is some(side) {
+    side.shoulder_at > 0
+      and @pieces[side.shoulder_at - 1].kind is :surface
+      and every at in side.shoulder_at..@pieces.size { @pieces[at].kind is :ditch }
   }
 
   claim if result is none {
@@ -80,7 +80,7 @@ pub fn Template.lay(self, centerline_elevation: Millimeters) -> HalfRoad? {
 
   last_surface =
     @pieces.find_last_where(piece => piece.kind is :surface) else panic("a template has a surface")
-  HalfRoad { corners, shoulder_at: last_surface + 1, slopes: @slopes }
+  LaidSide { corners, shoulder_at: last_surface + 1, slopes: @slopes }
 }
 
 spec fn width_of(pieces: [Piece]) -> Int { pieces.sum(piece => piece.width) }
