@@ -56,8 +56,7 @@ fn main() -> u8 {
 
 // Returns the exit code.
 fn print_report(road: [Section], notation: report.Notation, haul_terms: Terms?) -> u8 {
-  spec is_staked =
-    road.all(section => section.left.outcome is :staked(_) and section.right.outcome is :staked(_))
+  spec is_staked = road.all(section => section.is_staked())
   claim result == 3 or result == if is_staked { 0 } else { 1 }
   claim io.with_stdout.calls.size == 1
   claim (result != 3) == (io.with_stdout returned _)

@@ -4,7 +4,7 @@ import unicode
 import ./earthwork { Earthwork }
 import ./fraction { Fraction }
 import ./plans { Balance, Plan }
-import ./sections { Section, MeasuredSide }
+import ./sections { Section, Side }
 import ./soil { Terms }
 import ./stakes { Outcome, Work }
 import ./volumes
@@ -39,21 +39,17 @@ pub fn tables(road: [Section], notation: Notation, haul_terms: Terms? = none) ->
 
 // Returns a line for each side that couldn't be staked.
 pub fn misses(road: [Section]) -> List<Text> {
-  claim result.is_empty() == road.all(
-    section => section.left.outcome is :staked(_) and section.right.outcome is :staked(_)
-  )
+  claim result.is_empty() == road.all(section => section.is_staked())
   claim result.size
     == road.count(section => section.left.outcome is not :staked(_))
       + road.count(section => section.right.outcome is not :staked(_))
 
   var lines = List<Text>()
   for section in road {
-    if problem(section.left.outcome) is some(text) {
-      lines.push("station {section.distance}, left: {text}")
-    }
-
-    if problem(section.right.outcome) is some(text) {
-      lines.push("station {section.distance}, right: {text}")
+    for side in Side.all {
+      if problem(section.on(side).outcome) is some(text) {
+        lines.push("station {section.distance}, {side.name}: {text}")
+      }
     }
   }
 
@@ -75,16 +71,16 @@ table slope_name(work: Work) -> Str {
 fn stake_table(road: [Section], notation: Notation) -> Text {
   var rows: List<List<Text>> = [["station", "side", "slope", "offset", "elevation"]]
   for section in road {
-    rows.push(stake_row(section.distance, "left", section.left, notation))
-    rows.push(stake_row(section.distance, "right", section.right, notation))
+    for side in Side.all { rows.push(stake_row(section, side, notation)) }
   }
 
   "Stakes (mm)\n" + layout(rows, [:right, :left, :left, :right, :right], notation)
 }
 
-fn stake_row(distance: Int, name: Str, side: MeasuredSide, notation: Notation) -> List<Text> {
-  var row: List<Text> = ["{distance}", name]
-  row.append(match side.outcome {
+fn stake_row(section: Section, side: Side, notation: Notation) -> List<Text> {
+  measured = section.on(side)
+  var row: List<Text> = ["{section.distance}", side.name]
+  row.append(match measured.outcome {
     :staked(stake) => [
       slope_name(stake.work),
       figure(stake.position.offset, :length, notation),
@@ -94,9 +90,9 @@ fn stake_row(distance: Int, name: Str, side: MeasuredSide, notation: Notation) -
     :edge_not_surveyed => ["-", "-", "-"]
   })
 
-  if problem(side.outcome) is some(text) {
+  if problem(measured.outcome) is some(text) {
     row.push(text)
-  } else if side.is_ditch_left_out {
+  } else if measured.is_ditch_left_out {
     row.push("ditch left out")
   }
 

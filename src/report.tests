@@ -1,5 +1,5 @@
 import ./job
-import ./model { Hauling, Side, Site }
+import ./model { Hauling, Site }
 import ./random_jobs { Scale, draw_haul_job, draw_job, job_text, terms_text }
 
 // Writes the job out, reads it back and measures it.
@@ -19,7 +19,12 @@ test "the exact and the rounded tables match the model" (seed: u32, scale: Scale
 test "the tables match the model at the limits of every length" {
   far = Int.max_value()
   last = each("surface", "ditch")
-  side = Side { pieces: [("surface", far / 2, far), (last, 0, -far)], cut: (1, 9), fill: (1, 9) }
+  side = model.Side {
+    pieces: [("surface", far / 2, far), (last, 0, -far)],
+    cut: (1, 9),
+    fill: (1, 9),
+  }
+
   sites = [-far, far].map(end => Site {
     distance: end,
     elevation: 0,
@@ -63,7 +68,7 @@ test "a figure just short of a tie isn't rounded twice" {
 
 test "a plan matches the model on the longest road" {
   far = Int.max_value()
-  side = Side { pieces: [("surface", 1, 0)], cut: (1, 1), fill: (1, 1) }
+  side = model.Side { pieces: [("surface", 1, 0)], cut: (1, 1), fill: (1, 1) }
   sites = [(-far, 3), (1 - far, 0), (0, 0), (1, -1), (2, 0), (far - 1, 0), (far, -2)].map(
     ((distance, height)) => Site {
       distance,
