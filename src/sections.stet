@@ -2,6 +2,8 @@
 //
 // Each side is worked out as a right side, where outward means toward larger offsets. In a mirror
 // the left side is a right side, so it's measured over mirrored ground.
+part sections/rules, sections/lemmas
+
 import ./areas
 import ./ditches
 import ./earthwork { Earthwork, Kind }
@@ -116,99 +118,4 @@ fn side_areas(ground: Ground, built: LaidSide, stake: Stake) -> Earthwork {
   outline.push(stake.position)
   prove outline.map(corner => corner.value()) == road_path(built, stake)
   areas.between(ground, outline)
-}
-
-spec fn Station.ground_on(self, side: Side) -> Ground {
-  if side is :left { @ground.mirrored() } else { @ground }
-}
-
-spec fn Station.laid_on(self, side: Side) -> LaidSide {
-  if side is :left { @left } else { @right }
-}
-
-spec fn Station.built_on(self, side: Side) -> LaidSide {
-  ditches.as_built(@laid_on(side), @ground_on(side))
-}
-
-// The cut or the fill from the centerline to this side's stake, if it has one.
-spec fn area_on(side: Side, kind: Kind, station: Station, section: Section) -> Rational {
-  :staked(stake) = section.on(side).outcome else return rational.whole(0)
-  areas.enclosed(kind, station.ground_on(side).path(), road_path(station.built_on(side), stake))
-}
-
-spec fn is_correct_for(built: LaidSide, ground: Ground, outcome: Outcome) -> Bool {
-  stakes.is_correct(outcome, ground, built.edge(), built.slopes)
-}
-
-// One side of the finished road, from the centerline out to its stake.
-spec fn road_path(built: LaidSide, stake: Stake) -> [Position] {
-  built.corners.map(corner => corner.value()) + [stake.position.value()]
-}
-
-spec fn is_measured_to_stake(ground: Ground, built: LaidSide, stake: Stake) -> Bool {
-  road = road_path(built, stake)
-  road[0].offset == rational.whole(0)
-    and road[road.size - 1] == stake.position.value()
-    and areas.is_surveyed(ground.path(), road)
-    and areas.is_tiled(ground.path(), road)
-}
-
-// The survey reaches back to the centerline whenever the other side is staked too.
-proof fn staked_side_is_surveyed(ground: Ground, built: LaidSide, stake: Stake) {
-  require is_correct_for(built, ground, :staked(stake))
-  claim ground.points[ground.points.size - 1].offset >= 0
-  claim if ground.points[0].offset <= 0 { is_measured_to_stake(ground, built, stake) }
-
-  offset = stake.position.offset
-  last = ground.points[ground.points.size - 1]
-  prove built.edge().offset * offset.bottom() <= offset.top() <= last.offset * offset.bottom()
-  rational.ratios_compare(offset.top(), offset.bottom(), built.edge().offset, 1)
-  rational.ratios_compare(last.offset, 1, offset.top(), offset.bottom())
-  prove every corner in built.corners {
-    corner.value().offset.is_at_most(built.edge().value().offset)
-  }
-
-  prove paths.runs_rightward(road_path(built, stake))
-  if ground.points[0].offset <= 0 {
-    areas.strips_tile_the_road(ground.path(), road_path(built, stake))
-  }
-}
-
-// Whatever else a section holds, no digging or filling on either side is canceled.
-pub proof fn nothing_cancels(station: Station, kind: Kind) {
-  require measure(station) returns _
-
-  claim every side: Side {
-    if measure(station) returns section
-        and section.areas is some(found)
-        and section.on(side).outcome is :staked(stake) {
-      road = road_path(station.built_on(side), stake)
-      areas.accounts_for(found.amount(kind), kind, station.ground_on(side).path(), road)
-    }
-  } by {
-    section = measure(station)
-    if section.areas is some(found) and section.on(side).outcome is :staked(stake) {
-      // Neither side's area is negative, so their sum is at least each of them.
-      area_is_never_negative(:left, kind, station, section)
-      area_is_never_negative(:right, kind, station, section)
-      rational.plus_covers_both(
-        area_on(:left, kind, station, section),
-        area_on(:right, kind, station, section),
-      )
-      road = road_path(station.built_on(side), stake)
-      areas.no_work_is_lost(found.amount(kind), kind, station.ground_on(side).path(), road)
-    }
-  }
-}
-
-proof fn area_is_never_negative(side: Side, kind: Kind, station: Station, section: Section) {
-  claim area_on(side, kind, station, section).top >= 0
-
-  if section.on(side).outcome is :staked(stake) {
-    areas.enclosed_is_never_negative(
-      kind,
-      station.ground_on(side).path(),
-      road_path(station.built_on(side), stake),
-    )
-  }
 }
