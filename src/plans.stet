@@ -63,12 +63,12 @@ fn balance(own: Soil, at: Size, chosen: [Haul]) -> Balance {
   }
 }
 
-// Adds up the stretches that have volumes, and returns none if there are none.
-pub fn Plan.total(self) -> Balance? {
-  var total: Balance? = none
+// Adds up the stretches that have volumes.
+pub fn Plan.total(self) -> Balance {
+  zero = Integer.from_int(0)
+  var total = Balance { kept: zero, sent: zero, received: zero, waste: zero, borrow: zero }
   for row in @balances {
-    next = row else continue
-    total = if total is some(so_far) { so_far.add(next) } else { next }
+    if row is some(next) { total = total.add(next) }
   }
 
   total

@@ -1,8 +1,10 @@
+import ./coverage { Coverage }
 import ./helpers { measured, missed, unfit }
 
 // Returns the kept, sent, received, waste and borrow of each stretch, and then their totals.
 fn Plan.rows(self) -> List<Text> {
-  (@balances + [@total()]).map(row => {
+  total: Balance? = if Coverage.of(@balances).has_total() { @total() } else { none }
+  (@balances + [total]).map(row => {
     known = row else return "-"
     [known.kept, known.sent, known.received, known.waste, known.borrow]
       .map(grains => "{@in_mm3(grains)}")

@@ -1,6 +1,8 @@
 // Writes the tables of stakes, areas, volumes and hauls. This is the only place where numbers are
 // rounded.
+import arrays
 import unicode
+import ./coverage { Coverage }
 import ./earthwork { Earthwork }
 import ./fraction { Fraction }
 import ./plans { Balance, Plan }
@@ -69,7 +71,7 @@ table slope_name(work: Work) -> Str {
 }
 
 fn stake_table(road: [Section], notation: Notation) -> Text {
-  var rows: List<List<Text>> = [["station", "side", "slope", "offset", "elevation"]]
+  var rows: List<Row> = [Row { cells: ["station", "side", "slope", "offset", "elevation"] }]
   for section in road {
     for side in Side.all { rows.push(stake_row(section, side, notation)) }
   }
@@ -77,10 +79,10 @@ fn stake_table(road: [Section], notation: Notation) -> Text {
   "Stakes (mm)\n" + layout(rows, [:right, :left, :left, :right, :right], notation)
 }
 
-fn stake_row(section: Section, side: Side, notation: Notation) -> List<Text> {
+fn stake_row(section: Section, side: Side, notation: Notation) -> Row {
   measured = section.on(side)
-  var row: List<Text> = ["{section.distance}", side.name]
-  row.append(match measured.outcome {
+  var cells: List<Text> = ["{section.distance}", side.name]
+  cells.append(match measured.outcome {
     :staked(stake) => [
       slope_name(stake.work),
       figure(stake.position.offset, :length, notation),
@@ -90,131 +92,131 @@ fn stake_row(section: Section, side: Side, notation: Notation) -> List<Text> {
     :edge_not_surveyed => ["-", "-", "-"]
   })
 
-  if problem(measured.outcome) is some(text) {
-    row.push(text)
-  } else if measured.is_ditch_left_out {
-    row.push("ditch left out")
-  }
-
-  row
+  ditch_remark: Str? = if measured.is_ditch_left_out { "ditch left out" } else { none }
+  Row { cells, remark: problem(measured.outcome) else ditch_remark }
 }
 
 fn area_table(road: [Section], notation: Notation, marks_unfit: Bool) -> Text {
   claim before layout(written, _, _) {
     written.size == road.size + 1 and every at, section in road {
-      row = written[at + 1]
-      if marks_unfit and section.is_unfit {
-        row.size == 4 and row[3] == "unfit"
-      } else {
-        row.size == 3
-      }
+      Row { cells, remark } = written[at + 1]
+      cells.size == 3
+        and if marks_unfit and section.is_unfit { remark == "unfit" } else { remark is none }
     }
   }
 
-  var rows: List<List<Text>> = [["station", "cut", "fill"]]
+  var rows: List<Row> = [Row { cells: ["station", "cut", "fill"] }]
   for section in road {
-    var row = amounts_row(["{section.distance}"], section.areas, :area, notation)
-    if marks_unfit and section.is_unfit { row.push("unfit") }
+    var row = amounts_row(["{section.distance}"], section.areas.map(cut_and_fill), :area, notation)
+    if marks_unfit and section.is_unfit { row.remark = "unfit" }
     rows.push(row)
   }
 
-  "Areas ({notation.unit}2)\n" + layout(rows, [:right, :right, :right], notation)
+  "Areas ({notation.unit}2)\n" + layout(rows, [:right; 3], notation)
 }
 
 fn volume_table(road: [Section], notation: Notation) -> Text {
   stretches = volumes.stretches(road)
-  var rows: List<List<Text>> = [["from", "to", "cut", "fill"]]
+  var rows: List<Row> = [Row { cells: ["from", "to", "cut", "fill"] }]
   for stretch in stretches {
-    rows.push(amounts_row(["{stretch.from}", "{stretch.to}"], stretch.volumes, :volume, notation))
+    amounts = stretch.volumes.map(cut_and_fill)
+    rows.push(amounts_row(["{stretch.from}", "{stretch.to}"], amounts, :volume, notation))
   }
 
-  // If nothing was measured, a total of 0 would read as no work to do.
-  unknown = stretches.count(stretch => stretch.volumes is none)
-  total: Earthwork? = if unknown < stretches.size { volumes.total(stretches) } else { none }
-  rows.push(amounts_row(["total", ""], total, :volume, notation) + remark(unknown, stretches.size))
-  "Volumes ({notation.unit}3)\n" + layout(rows, [:right, :right, :right, :right], notation)
-}
-
-// Returns the cell that ends a total row, if it needs one.
-fn remark(unknown: Int, stretches: Int) -> List<Text> {
-  if stretches == 0 { return ["a volume needs two stations"] }
-  if unknown == 0 { return [] }
-  ["INCOMPLETE: leaves out {unknown} of {stretches.with_noun("stretch", "stretches")}"]
-}
-
-fn plan_remark(plan: Plan) -> List<Text> {
-  remark(plan.balances.count(balance => balance is none), plan.balances.size)
-}
-
-// Nothing is hauled across a gap, so a miss can raise the waste and borrow as well as lower them.
-fn balance_remark(plan: Plan) -> List<Text> {
-  if plan.balances.all(balance => balance is none) { return plan_remark(plan) }
-  plan_remark(plan).map(text => text + "; waste and borrow may be too high or too low")
+  covered = Coverage.of(stretches.map(stretch => stretch.volumes))
+  total = if covered.has_total() { some(cut_and_fill(volumes.total(stretches))) } else { none }
+  rows.push(amounts_row(["total", ""], total, :volume, notation, covered.remark()))
+  "Volumes ({notation.unit}3)\n" + layout(rows, [:right; 4], notation)
 }
 
 fn balance_table(plan: Plan, notation: Notation) -> Text {
   // The total ends with the warning exactly when the road is partly measured.
   claim before layout(written, _, _) {
-    total_row = written[written.size - 1]
-    is_warned = total_row.size == 8
-      and total_row[7].ends_with("; waste and borrow may be too high or too low")
-    is_warned
-      == (plan.balances.any(row => row is none) and plan.balances.any(row => row is not none))
+    Row { cells, remark } = written[written.size - 1]
+    is_warned =
+      remark is some(text) and text.ends_with("; waste and borrow may be too high or too low")
+    is_partly_measured =
+      plan.balances.any(row => row is none) and plan.balances.any(row => row is not none)
+    cells.size == 7 and is_warned == is_partly_measured
   }
 
-  var rows: List<List<Text>> = [["from", "to", "kept", "sent", "received", "waste", "borrow"]]
+  var rows: List<Row> = [
+    Row { cells: ["from", "to", "kept", "sent", "received", "waste", "borrow"] },
+  ]
   for at, lot in plan.inventory.lots {
-    rows.push(balance_row(["{lot.from}", "{lot.to}"], plan.balances[at], plan, notation))
+    amounts = plan.balances[at].map(balance => balance_columns(balance, plan))
+    rows.push(amounts_row(["{lot.from}", "{lot.to}"], amounts, :volume, notation))
   }
 
-  rows.push(balance_row(["total", ""], plan.total(), plan, notation) + balance_remark(plan))
+  covered = Coverage.of(plan.balances)
+  total = if covered.has_total() { some(balance_columns(plan.total(), plan)) } else { none }
+
+  // Nothing is hauled across a gap, so a miss can raise the waste and borrow as well as lower them.
+  var remark = covered.remark()
+  if covered.has_total() and edit remark is some(text) {
+    text.add("; waste and borrow may be too high or too low")
+  }
+
+  rows.push(amounts_row(["total", ""], total, :volume, notation, remark))
   "Balance ({notation.unit}3)\n" + layout(rows, [:right; 7], notation)
 }
 
-fn balance_row(
-  take labels: List<Text>,
-  balance: Balance?,
-  plan: Plan,
-  notation: Notation,
-) -> List<Text> {
-  known = balance else return labels + ["-", "-", "-", "-", "-"]
-  columns = [known.kept, known.sent, known.received, known.waste, known.borrow]
-  labels + columns.map(grains => figure(plan.in_mm3(grains), :volume, notation))
-}
-
 fn haul_table(plan: Plan, notation: Notation) -> Text {
-  var rows: List<List<Text>> = [["dug", "placed", "distance", "volume"]]
+  var rows: List<Row> = [Row { cells: ["dug", "placed", "distance", "volume"] }]
   for haul in plan.hauls {
-    rows.push([
+    cells: List<Text> = [
       "{plan.inventory.lots[haul.dug].from}",
       "{plan.inventory.lots[haul.placed].from}",
       figure(plan.distance(haul), :length, notation),
       figure(plan.in_mm3(haul.volume), :volume, notation),
-    ])
+    ]
+    rows.push(Row { cells })
   }
 
-  distance = plan.average_distance().map(average => figure(average, :length, notation))
-  volume = plan.total().map(total => figure(plan.in_mm3(total.sent), :volume, notation))
-  rows.push(["total", "", distance else "-", volume else "-"] + plan_remark(plan))
+  covered = Coverage.of(plan.balances)
+  distance = plan.average_distance().map(average => figure(average, :length, notation)) else "-"
+  total = if covered.has_total() { some([plan.in_mm3(plan.total().sent)]) } else { none }
+  rows.push(amounts_row(["total", "", distance], total, :volume, notation, covered.remark()))
   "Hauls ({notation.unit}3)\n" + layout(rows, [:right; 4], notation)
 }
 
-fn amounts_row(
+fn cut_and_fill(amounts: Earthwork) -> [Fraction; 2] { [amounts.cut, amounts.fill] }
+
+fn balance_columns(balance: Balance, plan: Plan) -> [Fraction; 5] {
+  columns = [balance.kept, balance.sent, balance.received, balance.waste, balance.borrow]
+  arrays.map(columns, grains => plan.in_mm3(grains))
+}
+
+// After its labels, the row has a figure for each amount, or as many dashes if they're unknown.
+fn amounts_row<n>(
   take labels: List<Text>,
-  amounts: Earthwork?,
+  amounts: [Fraction; n]?,
   dimension: Dimension,
   notation: Notation,
-) -> List<Text> {
-  known = amounts else return labels + ["-", "-"]
-  labels + [figure(known.cut, dimension, notation), figure(known.fill, dimension, notation)]
+  take remark: Text? = none,
+) -> Row {
+  known = amounts else return Row { cells: labels + List<Text>.filled(n, "-"), remark }
+  Row { cells: labels + known.map(amount => figure(amount, dimension, notation)), remark }
+}
+
+// A row has a cell for each column. Its remark is printed as one more cell, beyond the last column.
+data Row { cells: List<Text>, remark: Text? = none }
+
+fn Row.printed_cells(take self) -> List<Text> {
+  claim result == old @cells + if old @remark is some(text) { [text] } else { [] }
+
+  Row { cells, remark } = take self
+  if take remark is some(text) { cells + [text] } else { cells }
 }
 
 // An exact total can have thousands of digits, so padding each row to match it would take gigabytes
 // on a long road.
-fn layout(rows: [List<Text>], alignments: [unicode.Align], notation: Notation) -> Text {
+fn layout(take rows: List<Row>, alignments: [unicode.Align], notation: Notation) -> Text {
+  var printed = List<List<Text>>()
+  for row in take rows { printed.push(row.printed_cells()) }
   match notation {
-    :rounded => unicode.format_table(rows, alignments)
-    :exact => rows.map(row => row.join("\t") + "\n").join("")
+    :rounded => unicode.format_table(printed, alignments)
+    :exact => printed.map(cells => cells.join("\t") + "\n").join("")
   }
 }
 
