@@ -106,8 +106,9 @@ fn strip(width: Fraction, left_depth: Fraction, right_depth: Fraction) -> Earthw
   claim (result.cut.top() > 0) == (left_depth.top() > 0 or right_depth.top() > 0)
   claim (result.fill.top() > 0) == (left_depth.top() < 0 or right_depth.top() < 0)
 
-  claim is_area_above_zero(result.cut, width, left_depth, right_depth)
-  claim is_area_above_zero(result.fill, width, left_depth.neg(), right_depth.neg())
+  claim result.cut.value() == positive_area(width.value(), left_depth.value(), right_depth.value())
+  claim result.fill.value()
+    == positive_area(width.value(), left_depth.value().negated(), right_depth.value().negated())
 
   Earthwork {
     cut: area_above_zero(width, left_depth, right_depth),
@@ -119,7 +120,6 @@ fn strip(width: Fraction, left_depth: Fraction, right_depth: Fraction) -> Earthw
 fn area_above_zero(width: Fraction, left: Fraction, right: Fraction) -> Fraction {
   require width.sign() > 0
   claim (result.top() > 0) == (left.top() > 0 or right.top() > 0)
-  claim is_area_above_zero(result, width, left, right)
   claim result.value() == positive_area(width.value(), left.value(), right.value())
 
   if left.sign() <= 0 and right.sign() <= 0 { return Fraction.whole(0) }
@@ -130,34 +130,9 @@ fn area_above_zero(width: Fraction, left: Fraction, right: Fraction) -> Fraction
 
 fn triangle(width: Fraction, high: Fraction, low: Fraction) -> Fraction {
   require width.sign() > 0, high.sign() > 0, low.sign() < 0
-  claim result.top() > 0 and is_triangle(result, width, high, low)
+  claim result.top() > 0
   claim result.value() == triangle_area(width.value(), high.value(), low.value())
 
   base = width.mul(high).div(high.sub(low))
   base.mul(high).half()
-}
-
-spec fn is_area_above_zero(
-  area: Fraction,
-  width: Fraction,
-  left: Fraction,
-  right: Fraction,
-) -> Bool {
-  if left.top() > 0 > right.top() { return is_triangle(area, width, left, right) }
-  if right.top() > 0 > left.top() { return is_triangle(area, width, right, left) }
-  if left.top() > 0 or right.top() > 0 { return is_trapezoid(area, width, left, right) }
-  area.top() == 0
-}
-
-// Whether 2 * area == width * (left + right), with the denominators multiplied out.
-spec fn is_trapezoid(area: Fraction, width: Fraction, left: Fraction, right: Fraction) -> Bool {
-  2 * area.top() * width.bottom() * left.bottom() * right.bottom()
-    == width.top() * (left.top() * right.bottom() + right.top() * left.bottom()) * area.bottom()
-}
-
-// Whether 2 * area * (high - low) == width * high * high, with the denominators multiplied out.
-spec fn is_triangle(area: Fraction, width: Fraction, high: Fraction, low: Fraction) -> Bool {
-  drop = high.top() * low.bottom() - low.top() * high.bottom()
-  2 * area.top() * drop * width.bottom() * high.bottom()
-    == width.top() * high.top() * high.top() * low.bottom() * area.bottom()
 }

@@ -106,6 +106,8 @@ spec fn positive_area(width: Rational, left: Rational, right: Rational) -> Ratio
   whole(0)
 }
 
+// A thickness that falls from `high` to `low` reaches zero after high / (high - low) of the width.
+// That's the triangle's base, and `high` is its height.
 spec fn triangle_area(width: Rational, high: Rational, low: Rational) -> Rational {
   require width.top > 0, high.top > 0 > low.top
   claim result.top > 0
