@@ -4,6 +4,7 @@
 // road so that all of its volumes are whole numbers. That keeps a plan exact, without the cost of
 // reducing a long fraction at every step.
 import big { Integer }
+import ./earthwork { Earthwork }
 import ./fraction { Fraction }
 import ./geometry { Millimeters }
 import ./rational { Rational }
@@ -76,6 +77,7 @@ pub fn inventory(road: [Section], shrink: Shrink) -> Inventory {
 data Amounts { cut: Fraction, usable: Fraction, need: Fraction }
 
 fn amounts_between(start: Section, end: Section, shrink: Shrink) -> Amounts? {
+  require start.distance < end.distance
   claim (result is none) == (start.areas is none or end.areas is none)
   claim if result is some(found) {
     are_amounts_between(
@@ -88,20 +90,15 @@ fn amounts_between(start: Section, end: Section, shrink: Shrink) -> Amounts? {
     )
   }
 
-  first = try start.areas
-  second = try end.areas
-  (from, to) = (start.distance, end.distance)
-  fill = volumes.of_areas(first.fill, second.fill, from, to)
-  Amounts {
-    cut: volumes.of_areas(first.cut, second.cut, from, to),
-    usable: volumes.of_areas(
-      if start.is_unfit { Fraction.whole(0) } else { first.cut },
-      if end.is_unfit { Fraction.whole(0) } else { second.cut },
-      from,
-      to,
-    ),
-    need: fill.mul(Fraction.whole(100)).div(Fraction.whole(100 - shrink)),
-  }
+  Earthwork { cut, fill } = try volumes.between(start, end).volumes
+  usable =
+    volumes.of_areas(try usable_area(start), try usable_area(end), start.distance, end.distance)
+  Amounts { cut, usable, need: fill.mul(Fraction.whole(100)).div(Fraction.whole(100 - shrink)) }
+}
+
+fn usable_area(section: Section) -> Fraction? {
+  areas = try section.areas
+  if section.is_unfit { Fraction.whole(0) } else { areas.cut }
 }
 
 fn Amounts.in_grains(self, grains_per_mm3: Integer) -> Soil {

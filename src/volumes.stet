@@ -1,8 +1,8 @@
 // Estimates volumes by the average end area method.
-import ./earthwork { Earthwork }
+import ./earthwork { Earthwork, Kind }
 import ./fraction { Fraction }
 import ./geometry { Millimeters }
-import ./rational
+import ./rational { Rational }
 import ./sections { Section }
 
 // The road between two neighboring stations.
@@ -18,7 +18,7 @@ pub fn stretches(road: [Section]) -> List<Stretch> {
   List.filled_by(road.size - 1, at => between(road[at], road[at + 1]))
 }
 
-fn between(start: Section, end: Section) -> Stretch {
+pub fn between(start: Section, end: Section) -> Stretch {
   require start.distance < end.distance
   claim joins(result, start, end)
 
@@ -35,6 +35,8 @@ fn between(start: Section, end: Section) -> Stretch {
 
 // Returns the volume of a stretch whose ends have these areas.
 pub fn of_areas(first: Fraction, second: Fraction, from: Millimeters, to: Millimeters) -> Fraction {
+  claim result.value() == by_average_end_area(first.value(), second.value(), from, to)
+
   first.add(second).half().mul(Fraction.whole(to).sub(Fraction.whole(from)))
 }
 
@@ -61,13 +63,14 @@ spec fn joins(stretch: Stretch, start: Section, end: Section) -> Bool {
   if stretch.from != start.distance or stretch.to != end.distance { return false }
   first = start.areas else return stretch.volumes is none
   second = end.areas else return stretch.volumes is none
-  stretch.volumes is some(volumes)
-    and is_average_times(volumes.cut, first.cut, second.cut, stretch.to - stretch.from)
-    and is_average_times(volumes.fill, first.fill, second.fill, stretch.to - stretch.from)
+  stretch.volumes is some(volumes) and every kind: Kind {
+    volumes.amount(kind)
+      == by_average_end_area(first.amount(kind), second.amount(kind), start.distance, end.distance)
+  }
 }
 
-// Whether 2 * volume == (first + second) * length, with the denominators multiplied out.
-spec fn is_average_times(volume: Fraction, first: Fraction, second: Fraction, length: Int) -> Bool {
-  2 * volume.top() * first.bottom() * second.bottom()
-    == (first.top() * second.bottom() + second.top() * first.bottom()) * length * volume.bottom()
+// The rule for every volume: the average of its ends' areas, times its length.
+pub spec fn by_average_end_area(first: Rational, second: Rational, from: Int, to: Int) -> Rational {
+  length = rational.whole(to).minus(rational.whole(from))
+  first.plus(second).over(rational.whole(2)).times(length)
 }

@@ -36,13 +36,11 @@ spec fn are_amounts_between(
 ) -> Bool {
   first = start.areas else return false
   second = end.areas else return false
-  length = rational.whole(end.distance).minus(rational.whole(start.distance))
+  (from, to) = (start.distance, end.distance)
   first_usable = if start.is_unfit { rational.whole(0) } else { first.cut.value() }
   second_usable = if end.is_unfit { rational.whole(0) } else { second.cut.value() }
-  fill = average(first.fill.value(), second.fill.value()).times(length)
-  cut == average(first.cut.value(), second.cut.value()).times(length)
-    and usable == average(first_usable, second_usable).times(length)
+  fill = volumes.by_average_end_area(first.fill.value(), second.fill.value(), from, to)
+  cut == volumes.by_average_end_area(first.cut.value(), second.cut.value(), from, to)
+    and usable == volumes.by_average_end_area(first_usable, second_usable, from, to)
     and need == fill.times(rational.whole(100)).over(rational.whole(100 - shrink))
 }
-
-spec fn average(a: Rational, b: Rational) -> Rational { a.plus(b).over(rational.whole(2)) }
