@@ -49,8 +49,8 @@ fn obeys_limits(hauls: [Haul], lots: [Lot], reach: Millimeters?) -> Bool {
   if not hauls.all(haul => is_possible(haul, lots, reach)) { return false }
   for at, lot in lots {
     (spare, short) = lot.spare_and_short()
-    if sent_from(at, hauls).compare(spare) > 0 { return false }
-    if received_by(at, hauls).compare(short) > 0 { return false }
+    (taken, brought) = sent_and_received(at, hauls)
+    if taken.compare(spare) > 0 or brought.compare(short) > 0 { return false }
   }
 
   true
@@ -73,8 +73,10 @@ fn keeps_order(hauls: [Haul]) -> Bool {
   claim if result { is_listed_in_order(hauls) }
 
   for at in 1..hauls.size {
-    (dug, placed) = (hauls[at].dug - hauls[at - 1].dug, hauls[at].placed - hauls[at - 1].placed)
-    if dug < 0 or placed < 0 or dug + placed == 0 { return false }
+    (earlier, later) = (hauls[at - 1], hauls[at])
+    goes_back = later.dug < earlier.dug or later.placed < earlier.placed
+    is_repeat = later.dug == earlier.dug and later.placed == earlier.placed
+    if goes_back or is_repeat { return false }
   }
 
   true
@@ -131,24 +133,15 @@ fn total_worth(priced: [i128], lots: [Lot]) -> Integer {
   total
 }
 
-pub fn sent_from(lot: Size, hauls: [Haul]) -> Integer {
-  claim result.value() == sent(hauls, lot)
+// Returns how much the hauls take from this lot, and how much they bring to it.
+pub fn sent_and_received(lot: Size, hauls: [Haul]) -> (Integer, Integer) {
+  claim result.0.value() == sent(hauls, lot) and result.1.value() == received(hauls, lot)
 
-  var total = Integer.from_int(0)
+  var taken = Integer.from_int(0), brought = Integer.from_int(0)
   for haul in hauls {
-    if haul.dug == lot { total = total.add(haul.volume) }
+    if haul.dug == lot { taken = taken.add(haul.volume) }
+    if haul.placed == lot { brought = brought.add(haul.volume) }
   }
 
-  total
-}
-
-pub fn received_by(lot: Size, hauls: [Haul]) -> Integer {
-  claim result.value() == received(hauls, lot)
-
-  var total = Integer.from_int(0)
-  for haul in hauls {
-    if haul.placed == lot { total = total.add(haul.volume) }
-  }
-
-  total
+  (taken, brought)
 }

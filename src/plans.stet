@@ -52,8 +52,7 @@ spec fn accounts_for(row: Balance?, lot: Lot, at: Int, chosen: [Haul]) -> Bool {
 }
 
 fn balance(own: Soil, at: Size, chosen: [Haul]) -> Balance {
-  sent = hauls.sent_from(at, chosen)
-  received = hauls.received_by(at, chosen)
+  (sent, received) = hauls.sent_and_received(at, chosen)
   Balance {
     kept: own.kept,
     sent,

@@ -20,16 +20,25 @@ pub fn gain(goal: Goal, dug: Lot, placed: Lot) -> i128 {
   }
 }
 
+// No route gains more than this, which is what a haul of no distance would gain.
+table highest_gain(goal: Goal) -> i128 {
+  :least_borrow  => 1
+  :least_hauling => hauling_bonus
+}
+
 // Returns a price for each lot. The prices of spare soil rise until they cover every route, and
 // those of shortages fall until each haul's gain is exactly the prices at its ends.
 pub fn propose(goal: Goal, chosen: [Haul], lots: [Lot], reach: Millimeters?) -> List<i128> {
   ends = List.filled_by(lots.size, at => routes.end_of_reach(lots, reach, at))
   var prices = List.filled(lots.size, i128(0))
+
+  // The price of a shortage only falls, so it starts as high as any route could call for. But a lot
+  // that still borrows has to be priced at 0, or the lots would be worth more than the plan earns.
   for at, lot in lots {
+    if not lot.is_short() { continue }
     (_, short) = lot.spare_and_short()
-    if lot.is_short() and hauls.received_by(at, chosen) == short {
-      prices[at] = gain(goal, lot, lot)
-    }
+    (_, received) = hauls.sent_and_received(at, chosen)
+    if received == short { prices[at] = highest_gain(goal) }
   }
 
   // The prices of a plan that isn't the best may never settle. Any others do within these rounds,
