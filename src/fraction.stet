@@ -3,7 +3,7 @@ import big { Integer }
 import ./rational { Rational }
 
 // Arithmetic doesn't reduce its results, since that costs far more than the arithmetic itself. So
-// compare fractions with `equals`, and not with `==`.
+// `==` may tell two equal fractions apart. Compare them by the sign of their difference.
 pub type Fraction { pub readonly numerator: Integer, pub readonly denominator: Integer }
   claim @denominator.value() > 0
 
@@ -29,12 +29,6 @@ pub fn Fraction.sign(self) -> Int {
   claim result == if @top() > 0 { 1 } else if @top() < 0 { -1 } else { 0 }
 
   @numerator.sign()
-}
-
-pub fn Fraction.equals(self, other: Fraction) -> Bool {
-  claim result == (@top() * other.bottom() == other.top() * @bottom())
-
-  @sub(other).sign() == 0
 }
 
 pub fn Fraction.is_less_than(self, other: Fraction) -> Bool {

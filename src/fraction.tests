@@ -11,7 +11,7 @@ test "arithmetic is exact past 64 bits" {
 
 test "reducing keeps the value" (top: Int, bottom: u32) {
   fraction = ratio(top, Int(bottom) + 1)
-  expect fraction.reduced().equals(fraction)
+  expect fraction.reduced().sub(fraction).sign() == 0
 }
 
 test "1/2 + 1/6 + 1/12 and so on to n terms is n/(n + 1)" {

@@ -12,6 +12,7 @@ import ./geometry { Millimeters }
 import ./hauls { Haul }
 import ./routes
 import ./soil { Lot }
+import ./integers
 
 pub fn propose(lots: [Lot], reach: Millimeters?) -> List<Haul> {
   pair_in_order(lots, traded_volumes(lots, reach))
@@ -89,7 +90,7 @@ fn Offers.add(edit self, take offer: Offer) {
 // Removes and returns one offer, or just `wanted` of it if it's larger than that.
 fn Offers.take_from(edit self, at: Int, wanted: Integer) -> Offer {
   edit offer = @worst_first[at]
-  taken = Offer { ..offer, volume: soil.lesser(offer.volume, wanted) }
+  taken = Offer { ..offer, volume: integers.lesser(offer.volume, wanted) }
   offer.volume = offer.volume.sub(taken.volume)
   if offer.volume.is_zero() { @worst_first.remove(at) }
   @volume = @volume.sub(taken.volume)
@@ -114,7 +115,7 @@ fn pair_in_order(lots: [Lot], take traded: List<Integer>) -> List<Haul> {
   for dug, lot in lots {
     while lot.has_spare() and traded[dug].sign() > 0 {
       while not lots[placed].is_short() or traded[placed].is_zero() { placed += 1 }
-      volume = soil.lesser(traded[dug], traded[placed])
+      volume = integers.lesser(traded[dug], traded[placed])
       traded[dug] = traded[dug].sub(volume)
       traded[placed] = traded[placed].sub(volume)
       pairs.push(Haul { dug, placed, volume })

@@ -11,6 +11,7 @@ import ./rational { Rational }
 import ./routes
 import ./sections { Section }
 import ./volumes
+import ./integers
 
 part soil/rules
 
@@ -111,10 +112,6 @@ fn Amounts.in_grains(self, grains_per_mm3: Integer) -> Soil {
   cut = @cut.numerator_over(grains_per_mm3)
   usable = @usable.numerator_over(grains_per_mm3)
   need = @need.numerator_over(grains_per_mm3)
-  kept = lesser(usable, need)
+  kept = integers.lesser(usable, need)
   Soil { kept, spare: usable.sub(kept), short: need.sub(kept), unfit: cut.sub(usable) }
-}
-
-pub fn lesser(a: Integer, b: Integer) -> Integer {
-  if a.compare(b) <= 0 { a } else { b }
 }

@@ -20,6 +20,10 @@ grep -q total out
 grep -q total out
 [ "$(wc -c < out)" -lt 10000000 ]
 
+# The long road's plan. Nothing limits a haul, so it can't both waste and borrow.
+"$PROGRAM" --haul long > out
+grep total out | awk 'NR == 2 { ok = $3 > 0 && $3 == $4 && $5 * $6 == 0 } END { exit !ok }'
+
 # Level sections 10 m apart, with 10 m2 of cut and 4.75 m2 of fill by turns. Each of the 5,000
 # stretches holds 50 m3 of cut and 23.75 m3 of fill.
 awk 'BEGIN {
@@ -53,10 +57,6 @@ awk 'BEGIN {
 }' > shelf
 timeout 10 "$PROGRAM" shelf > out
 grep -qx ' *0  0.000  10.000' out
-
-# The long road's plan. Nothing limits a haul, so it can't both waste and borrow.
-"$PROGRAM" --haul long > out
-grep total out | awk 'NR == 2 { ok = $3 > 0 && $3 == $4 && $5 * $6 == 0 } END { exit !ok }'
 
 # 500 stations that leave a rough hill for a rough hollow, so that most hauls depend on most stations.
 awk 'BEGIN {
