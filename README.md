@@ -1,7 +1,20 @@
 # Road Cut and Fill
 
-Lays a road's cross section over surveyed ground, finds exactly where its side slopes meet the earth,
-and totals the digging (cut) and the filling. It can also plan where the soil goes.
+This command tells a road crew how much soil it has to move. You give it the shape of the road and a
+survey of the ground. It finds exactly where the road's side slopes meet the ground, and totals the soil
+to dig (the *cut*) and the soil to add (the *fill*). It can also plan where that soil goes.
+
+- A *station* is a place where the ground was surveyed across the road. It's named by its distance along
+  the road, in millimeters.
+- A *stretch* is the road between two neighboring stations.
+- A *template* is the shape of one *side* of the road, from the centerline out to the side's *edge*. From
+  the edge, a slope runs up or down to the ground.
+- A *stake* marks the point where that slope meets the ground, which is where the earthwork ends.
+
+## Measuring a road
+
+A *job* is a text file of templates and stations. From this folder, build the program and run it on the
+example job:
 
     stet build
     tmp/main examples/widening.txt
@@ -29,20 +42,19 @@ That prints:
     20000  40000   52.288  193.597
     total         322.577  214.159
 
-A stake's offset is its distance out from the centerline. A volume is the average of two neighboring
-sections' areas, times the distance between them. Each figure is rounded once, as it's printed, so a
-total may differ slightly from the sum of its rows. For unrounded fractions in mm, mm2 and mm3,
-separated by tabs:
+The built program is `tmp/main`, and it calls itself `cutfill` in its messages and its help. It reads
+standard input if you give it no file, or `-`.
+
+A stake's offset is its distance out from the centerline. The areas are those of the cut and the fill in
+a slice across the road. A stretch's volume is the average of its two stations' areas, times its length.
+Each figure is rounded once, as it's printed, so a total may differ slightly from the sum of its rows.
+This prints unrounded fractions in mm, mm2 and mm3 instead, separated by tabs:
 
     tmp/main --exact examples/widening.txt
 
-With no file, or with `-`, it reads standard input.
+## Writing a job
 
-## The job file
-
-All lengths are whole millimeters, and indentation doesn't matter. Any line may end in LF, CR LF or CR.
-Nothing marks the end of a job, so a file that was cut short may go unnoticed: if what's left is a valid
-job, it's measured with no warning, even if its last line has no line ending.
+Here is a whole job, with one template and one station. A template is made of straight *pieces*.
 
     template ditched        # one side of the road, from the centerline outward
       surface 3600 -72      # a piece's width, and its rise (negative for a fall)
@@ -56,36 +68,67 @@ job, it's measured with no warning, even if its last line has no line ending.
       ground -15000 101900  # offset (negative on the left) and elevation, from left to right
       ground 15000 100400
 
-To give each side its own template, name the left and then the right: `road 100200 ditched plain`.
+To give each side its own template, name the left and then the right, as examples/widening.txt does
+with `road 100200 ditched plain`.
+
+All lengths are whole millimeters, and indentation doesn't matter. Any line may end in LF, CR LF or CR.
+Nothing marks the end of a job, so a file that was cut short may go unnoticed: if what's left is a valid
+job, it's measured with no warning, even if its last line has no line ending.
 
 A `#` that begins a line or follows white space starts a comment. Outside a comment, any other `#` is a
 mistake, as in `template type#2` or `ground 0 100#fence`. So is a comment that holds a vertical tab, a
 form feed, U+0085, U+2028 or U+2029, since some editors show what follows them as a new line.
 
+## When a slope misses
+
+The ground is never extended past its last surveyed point. If a slope doesn't meet it by then, or the
+edge itself is outside the survey, that side *misses*. It gets no stake, and is named on standard error
+and then in the table. The station has no areas, the stretches next to it have no volumes, and the total
+is marked `INCOMPLETE`. Its neighbors are never averaged across it. This cuts the last survey of
+examples/widening.txt short:
+
+    sed 's/ground 15000 98500/ground 6000 98500/' examples/widening.txt | tmp/main
+
+That warns `cutfill: station 40000, right: the slope misses the surveyed ground`, and ends with:
+
+    Volumes (m3)
+     from     to      cut    fill
+        0  20000  270.290  20.563
+    20000  40000        -       -
+    total         270.290  20.563  INCOMPLETE: leaves out 1 of 2 stretches
+
 ## When a ditch is left out
 
 On a fill, the crew runs the slope straight down from the *shoulder*, which is the end of the template's
 last `surface` piece. A side's *ditch* is all of the `ditch` pieces after that. One that comes before a
-`surface` piece is always built. For each side of each station:
+`surface` piece is always built. Each side of each station decides about its own ditch:
 - If every piece of the ditch ends above the surveyed ground, the whole ditch is left out, and the
   shoulder is the side's edge. Only the pieces' outer ends count, and they're compared exactly. So the
   ditch is left out even if its shoulder is in a cut, and that side then digs from the shoulder.
 - If any of them ends on the ground, below it or outside the survey, the whole ditch is built. A side
   whose ditch ends outside the survey misses, since nobody knows whether that ditch is needed.
 
-Areas, volumes and hauls follow what's built. A staked side whose ditch was left out says so, with or
-without `--exact`. Here the example's `ditched` template is 2 m above flat ground:
+Only what's built is measured. A staked side whose ditch was left out says so, with or without `--exact`.
+In this job, the road runs 2 m and then 1 m above flat ground:
 
+    tmp/main examples/embankment.txt
+
+Its report begins:
+
+    Stakes (mm)
     station  side   slope  offset  elevation
           0  left   fill    10440      98000  ditch left out
           0  right  fill    10440      98000  ditch left out
+      20000  left   fill     7440      99000  ditch left out
+      20000  right  fill     7440      99000  ditch left out
 
 If the slope from the shoulder misses, that's reported like any other miss, with the miss's remark alone.
 
 ## Planning where the soil goes
 
-`--haul` plans what to truck where, what to dump (waste) and what to bring in (borrow). A job may have
-three more kinds of line for it. They change nothing without `--haul`, but mistakes in them still count.
+With `--haul`, the program also plans what to truck from one stretch to another (a *haul*), what to dump
+(*waste*) and what to bring in from elsewhere (*borrow*). A job may have three more kinds of line for
+this. They change nothing without `--haul`, but mistakes in them still count.
 
 | Line | Where | Meaning |
 |-|-|-|
@@ -97,7 +140,7 @@ three more kinds of line for it. They change nothing without `--haul`, but mista
 written like a heading, just above `station 20000`, marks the station before that. To check, look at
 Areas: with `--haul`, each unfit station's row ends with `unfit`, even if it has no cut or no areas.
 
-This plans the example, with soil that shrinks:
+This plans the widening, with soil that shrinks:
 
     (echo shrink 15; cat examples/widening.txt) | tmp/main --haul
 
@@ -115,10 +158,13 @@ That prints two more tables after the volumes:
     total             20000  175.473
 
 These volumes are all soil as dug, so a stretch *needs* its fill times 100/(100 - shrink). Its *usable*
-cut is averaged as if unfit stations had none, and the rest is waste. A haul names each stretch by its
-first station, and its distance is the millimeters between their midpoints. The total distance is the
-average, weighted by volume. Shrinkage and swell count only in these two tables. `--exact` applies to
-both, but on thousands of densely surveyed stations it can take minutes, and gigabytes of memory.
+cut is averaged as if unfit stations had none, and the rest is waste. Balance shows what each stretch
+*kept* for its own fill, and what it *sent* to other stretches or *received* from them.
+
+A haul names each stretch by its first station, and its distance is the millimeters between their
+midpoints. The total distance is the average, weighted by volume. Shrinkage and swell count only in
+these two tables. `--exact` applies to both, but on thousands of densely surveyed stations it can take
+minutes, and gigabytes of memory.
 
 Nothing is hauled into, out of or across a stretch that has no volumes. Each of these rules outranks
 those after it:
@@ -131,18 +177,13 @@ those after it:
 5. Hauls keep their order: soil from an earlier stretch is never hauled to a place farther along the
    road than soil from a later one.
 
-## When a slope misses
+Since no soil is hauled across a miss, a plan may waste soil on one side of it and borrow on the other.
+So if only some stretches have volumes, the Balance total's `INCOMPLETE` remark adds that
+`waste and borrow may be too high or too low`.
 
-The ground is never extended past its last surveyed point. If a slope doesn't meet it by then, or the
-edge itself is outside the survey, that side gets no stake, and is named on standard error and then in
-the table. The station has no areas, the stretches next to it have no volumes, and the total is marked
-`INCOMPLETE`. Its neighbors are never averaged across it.
+## Exit codes
 
-No soil is hauled across the gap either, so a plan may waste soil on one side and borrow it on the other.
-An incomplete Balance total that has figures says so, with a remark such as
-`INCOMPLETE: leaves out 2 of 4 stretches; waste and borrow may be too high or too low`.
-
-| Exit code | Meaning |
+| Code | Meaning |
 |-|-|
 | 0 | Every side was staked. |
 | 1 | A side missed the surveyed ground. The rest is still printed. |
@@ -150,73 +191,54 @@ An incomplete Balance total that has figures says so, with a remark such as
 | 3 | The output couldn't be written. |
 | 141 | The output's reader went away, as `head` does. |
 
-## What's proved, and what's tested
+## What's proved, and what's only tested
 
-Proved, for any ground and template, of each calculation that finishes:
-- **Comments.** What's dropped from a line as its comment starts at a `#` that begins the line or follows
-  white space, and holds none of the five characters that may be shown as a line break.
-- **Stations.** Each station that was read is measured and passed to the report, once and in order.
-- **Pieces.** A side starts on the centerline, and its template's pieces are laid end to end, in order.
-- **Ditches.** The shoulder is the end of the last surface piece. A ditch is left out exactly when all
-  of its pieces end above the surveyed ground. It's left out whole, and every other piece is built.
-  Stakes, areas, volumes and soil come only from what's built.
-- **Slopes.** A side digs if its edge is below ground, and fills if it's above.
-- **Stakes.** A stake is exactly where its slope first meets the surveyed ground, going outward. A side
-  has no stake only if its edge is outside the survey, or its slope never meets that ground.
-- **Misses.** A section has areas exactly when both sides are staked, and a stretch has volumes
-  exactly when both of its ends have areas.
-- **Strips.** A section is divided into upright strips, in which road and ground are both straight.
-  They run exactly from stake to stake, with no gap or overlap, over surveyed ground alone. A strip's
-  cut and fill are each the exact area of their own triangle or trapezoid.
-- **Areas.** A section's cut is the sum of the cuts of all its strips, on both sides, each counted
-  once. The same goes for its fill.
-- **Volumes.** Each stretch's cut and fill are exactly the averages of its ends' areas, times its
-  length. The totals are the exact sums of the stretches that have volumes, each counted once.
-- **Nothing cancels.** If the road runs below ground anywhere in a strip, the section's exact cut is
-  above zero, and it's never less than any one strip's. The total cut is never less than any one
-  stretch's. The same goes for fill.
-- **Soil.** In a plan, each stretch's cut, usable cut and need are exactly as described above, and it
-  keeps as much of its usable cut as it needs. Its cut is exactly kept + sent + waste, its need is
-  exactly kept + received + borrow, and its hauls add up to what it sent and received.
-- **A plan's remarks.** In the rows that are passed on to be laid out, Areas marks exactly the stations
-  that the plan treats as unfit, and none if there's no plan. The Balance total warns about its waste and
-  borrow exactly when some stretches have volumes and some don't.
-- **Rounding.** A fraction rounds to the nearest whole number, and a tie goes away from zero.
-- **Warnings.** Before the tables are written, standard error gets as many warnings as there are misses.
-- **Exit codes.** The code is 2 if a job can't be read or is refused. Once it's measured, the code is
-  3 if writing the tables fails. Otherwise it's 0 if every side was staked, and 1 if not. A closed pipe
-  ends the tool before it can choose a code.
+`stet prove` checks the proofs, and `stet test --scripts` runs the tests. The proofs hold for any ground
+and any template, whenever the program finishes. Those about figures start from the numbers that were
+read, and stop at the exact answers, before they're printed.
 
-The proofs about figures start from the numbers that were read, and stop at the exact answers. So
-these are only tested:
-- Reading the job, and which jobs are refused. That includes splitting it into lines, accepting every
-  good comment, the limits on a slope, telling `ditch` from `surface`, giving each side its template and
-  elevation, and reading `shrink`, `reach` and `unfit`. The stations and ground points that come out are
-  proved to be in order.
-- Within the report, passing the sections on to be averaged, and each stretch to the total.
-- That `--haul` asks for a plan, and that the report passes it the shrink and the reach.
-- That waste and borrow come as late as possible (rule 4), and a plan's totals and printed distances.
-- Writing the report: which figure goes in which cell, converting to meters with three decimals, putting
-  fractions in lowest terms, laying out the rows, the other remarks, such as `INCOMPLETE` and
-  `ditch left out`, and what each warning of a miss says, including its station and side.
-- The exit codes for a wrong command line and for a closed pipe.
-- That no input causes a crash or a hang.
+**These things are proved.**
+- Every station that was read is measured once, in order. Its pieces are laid end to end from the
+  centerline, and a ditch is left out exactly as described above.
+- A side digs if its edge is below ground, and fills if it's above. Its stake is exactly where its slope
+  first meets the surveyed ground, and it has no stake only if it misses.
+- A station has areas exactly when both sides are staked. They are the exact cut and fill between the
+  surveyed ground and what's built, from stake to stake, with nothing left out or counted twice.
+- A stretch has volumes exactly when both of its stations have areas. Each is exactly the average of
+  those areas times its length, and the totals are their exact sums.
+- Cut and fill never cancel. Digging in any part of a station's width shows in its exact cut, and the
+  total cut is never less than any one stretch's. The same goes for fill.
+- In a plan, each stretch's cut, usable cut and need are as described above, and it keeps all that it
+  can use. No soil appears or vanishes: its cut is kept + sent + waste, its need is
+  kept + received + borrow, and its hauls add up to what it sent and received.
+- A plan marks exactly its unfit stations, and warns about its waste and borrow exactly when some
+  stretches have volumes and some don't. Printing those remarks is only tested.
+- Rounding goes to the nearest whole number, with ties away from zero.
+- A comment starts only where a `#` begins a line or follows white space, and never holds one of the
+  five characters that may look like a line break.
+- There are as many warnings as misses, and they come before the tables. The exit codes 0, 1 and 3 are
+  as listed, and so is 2 for a job that's refused or can't be read.
 
-On random jobs, the command's rounded tables, exact tables, standard error and exit code are all
-compared, byte for byte, with an independent model's, with and without `--haul`. On tiny roads, the
-hauls are also compared with every possible plan in whole units.
+**The search for hauls isn't proved.** Instead, its plan is checked on each run, and if the check failed,
+the program would stop without printing any tables. It's proved that any plan that passes has no negative
+volume, fills with no unfit soil, stays within the reach, never touches or crosses a stretch with no
+volumes, and obeys rules 1, 2, 3 and 5 above.
 
-Checked on every run: no area or volume is negative, and no remainder is lost when a fraction is reduced,
-or when a plan's volumes are put over one denominator. The proofs of the sums and the soil rely on that
-check of remainders, since the library that finds common factors is only tested. If a check failed, the
-program would stop without printing any tables.
+Each run checks in the same way that no area or volume is negative, and that nothing is lost when a
+fraction's denominator is changed. The proofs of the sums and the soil rely on that last check.
 
-The search for hauls isn't proved, so every plan is checked too, and one that failed would stop the
-program in the same way. That the search always passes is only tested. It's proved of any plan that
-does pass that:
-- No volume is negative, and a stretch keeps and sends no more than its usable cut.
-- No haul exceeds the reach, or touches or crosses a stretch that has no volumes.
-- Soil goes only from stretches that can spare it to stretches that are short (rule 1).
-- No allowed plan borrows less, or borrows the same with less hauling, whatever fractions it splits
-  the soil into (rules 2 and 3).
-- The hauls are sorted, name each pair of stretches once, and keep their order (rule 5).
+**The rest is only tested.**
+- Only tests cover reading the job, from its lines and numbers to each side's template, and which jobs
+  are refused. The stations and ground points that come out are proved to be in order.
+- Only tests show that `--haul` asks for a plan, that the plan gets the job's shrink and reach, and that
+  the report averages every station and totals every stretch.
+- In a plan, only tests cover rule 4, the totals, the printed distances, and that the search always
+  passes its check.
+- Only tests cover printing: which figure goes where, the conversion to meters, lowest terms, the layout,
+  the other remarks and what each warning says.
+- Only tests cover the exit codes for a wrong command line and a closed pipe, and that no input causes a
+  crash or a hang.
+
+The tests compare all that the command prints on random jobs, and its exit code, with a slow model that
+shares none of its code. On tiny roads, they also compare the hauls with every possible plan in whole
+units.

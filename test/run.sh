@@ -1,6 +1,6 @@
 #!/bin/sh
 set -eu
-# Runs the built program on the README's example, and checks each exit code.
+# Runs the built program on the README's examples, and checks each exit code.
 examples=$(dirname "$0")/../examples
 
 expect_exit() {
@@ -14,8 +14,10 @@ expect_exit() {
   fi
 }
 
-expect_exit 0 "$PROGRAM" "$examples/widening.txt" > out
-diff "$examples/widening.out" out
+for job in widening embankment; do
+  expect_exit 0 "$PROGRAM" "$examples/$job.txt" > out
+  diff "$examples/$job.out" out
+done
 
 sed 's/ground 15000 98500/ground 6000 98500/' "$examples/widening.txt" > short
 expect_exit 1 "$PROGRAM" < short > out
