@@ -1,6 +1,5 @@
 // Writes the tables of stakes, areas, volumes and hauls. This is the only place where numbers are
 // rounded.
-import arrays
 import unicode
 import ./coverage { Coverage }
 import ./earthwork { Earthwork }
@@ -183,8 +182,13 @@ fn haul_table(plan: Plan, notation: Notation) -> Text {
 fn cut_and_fill(amounts: Earthwork) -> [Fraction; 2] { [amounts.cut, amounts.fill] }
 
 fn balance_columns(balance: Balance, plan: Plan) -> [Fraction; 5] {
-  columns = [balance.kept, balance.sent, balance.received, balance.waste, balance.borrow]
-  arrays.map(columns, grains => plan.in_mm3(grains))
+  [
+    plan.in_mm3(balance.kept),
+    plan.in_mm3(balance.sent),
+    plan.in_mm3(balance.received),
+    plan.in_mm3(balance.waste),
+    plan.in_mm3(balance.borrow),
+  ]
 }
 
 // After its labels, the row has a figure for each amount, or as many dashes if they're unknown.
