@@ -51,6 +51,12 @@ pub fn between(ground: Ground, outline: [ExactPoint]) -> Earthwork {
     if earth.right.offset.is_less_than(road.right.offset) {
       ground_at += 1
     } else {
+      // This segment of the road ends before the rest of the ground begins.
+      prove every at in ground_at..earths.size {
+        earths[ground_at - 1].right.offset.is_at_most(earths[at].left.offset)
+          and roads[road_at - 1].right.offset.is_at_most(earths[at].left.offset)
+      }
+
       proof next_on_road(:cut, earths, roads, ground_at - 1, road_at - 1)
       proof next_on_road(:fill, earths, roads, ground_at - 1, road_at - 1)
       road_at += 1
